@@ -1,0 +1,122 @@
+// Reads a pattern file, whose format README.md describes.
+import ./outline { Coordinate, Point, mm_text }
+import ./panel { Edge, Flaw, Panel, PatchSize }
+
+// What's wrong with a pattern file, in words for its maker.
+pub data Mistake { line: Int, message: Text }
+
+// A line that isn't blank, without its comment.
+type Statement { line: Int, words: List<Text> } where words.size > 0
+
+fn Statement.mistake(self, message: Str) -> Mistake { Mistake { line: @line, message } }
+
+// A panel's name becomes a file's, so names are kept to what's safe on any disk.
+fn Statement.name(self, word: Str) -> Text {
+  if not word.bytes.all(byte => byte.is_letter() or byte.is_digit() or byte is '-' | '_') {
+    fail @mistake("a name may only have the letters a to z, digits, - and _, so {word} won't do")
+  }
+
+  word
+}
+
+// Reads millimeters, and rounds them to micrometers.
+fn Statement.number(self, word: Str) -> Coordinate {
+  mm = word.to_float() else fail @mistake("expected a number of millimeters, but found '{word}'")
+  micrometers = (mm * F64(outline.micrometers_per_mm)).round()
+  micrometers.to_int(-outline.max_micrometers, outline.max_micrometers)
+    else fail @mistake("{word} mm is more than a kilometer")
+}
+
+fn Statement.patch_size(self, word: Str) -> PatchSize {
+  PatchSize.of(@number(word)) else fail @mistake("a patch size must be more than 0")
+}
+
+fn Statement.point(self, word: Str) -> Point {
+  (x, some(y)) = word.cut(',') else fail @mistake("expected a point X,Y, but found '{word}'")
+  Point { x: @number(x), y: @number(y) }
+}
+
+fn Statement.edge(self) -> Edge {
+  ["edge", name, _, _, ..] = @words else fail @mistake("expected: edge NAME X,Y X,Y ...")
+  var points = @words[2..].map(word => @point(word))
+  points.dedup()  // Drawing programs often repeat a point.
+  if points.size < 2 { fail @mistake("edge {name} has no length") }
+  Edge { name: @name(name), points }
+}
+
+fn describe(flaw: Flaw) -> Text {
+  match flaw {
+    :no_area => "its edges don't enclose anything"
+    :gap(from, to) => "edge {to} doesn't start where edge {from} ends"
+    :tangle(near) => {
+      "its outline crosses or touches itself, on a line from {mm_text(near.x)},{mm_text(near.y)}"
+    }
+  }
+}
+
+// Reads a `panel` line, and the lines that belong to it.
+fn read_panel(heading: Statement, parts: [Statement]) -> Panel {
+  ["panel", name, "patches", size] =
+    heading.words else fail heading.mistake("expected: panel NAME patches SIZE")
+
+  var edges = List<Edge>()
+  for part in parts {
+    edge = part.edge()
+    if edges.any(earlier => earlier.name == edge.name) {
+      fail part.mistake("panel {name} already has an edge named {edge.name}")
+    }
+
+    edges.push(edge)
+  }
+
+  Panel(heading.name(name), edges, heading.patch_size(size)) catch Flaw(flaw) {
+    fail heading.mistake("panel {name}: {describe(flaw)}")
+  }
+}
+
+// A statement, with the `edge` lines that follow it if it starts a panel.
+type Block { heading: Statement, parts: List<Statement> = [] }
+
+fn split_into_blocks(text: Str) -> List<Block> {
+  var blocks = List<Block>()
+  for index, line in text.trim_prefix("\u{feff}").lines() {
+    words: List<Text> = line.cut('#').0.words().map(word => copy word)
+    if words.is_empty() { continue }
+
+    statement = Statement { line: index + 1, words }
+    if words[0] != "edge" {
+      blocks.push(Block { heading: statement })
+    } else if edit blocks.last() is some(block) and block.heading.words[0] == "panel" {
+      block.parts.push(statement)
+    } else {
+      fail statement.mistake("this {words[0]} isn't under a panel")
+    }
+  }
+
+  blocks
+}
+
+pub fn read_pattern(text: Str) -> List<Panel> {
+  var panels = List<Panel>()
+  for Block { heading, parts } in split_into_blocks(text) {
+    match heading.words[0] {
+      "panel" => {
+        added = read_panel(heading, parts)
+
+        // Many disks take Neck.svg and neck.svg for one file.
+        if panels.first_where(each => each.name.equals_no_case_ascii(added.name)) is some(earlier) {
+          fail heading.mistake("there's already a panel named {earlier.name}")
+        }
+
+        panels.push(added)
+      }
+      else => fail heading.mistake("a line can't start with '{heading.words[0]}'")
+    }
+  }
+
+  if panels.is_empty() {
+    fail Mistake { line: 1, message: "the pattern has no panels" }
+  }
+
+  panels
+}
