@@ -2,6 +2,8 @@
 import cli
 import io
 import system
+import ./outline { mm_text }
+import ./pattern { Misfits, Seam }
 import ./reader
 
 // Draws a giraffe's coat over flat fabric panels, with patches that continue across the seams.
@@ -12,7 +14,7 @@ data Options {
 Options is cli.Cli { pattern as "PATTERN" }
 
 fn run(options: Options) {
-  for panel in reader.read_pattern(io.read_text(options.pattern.path())) {
+  for panel in reader.read_pattern(io.read_text(options.pattern.path())).panels {
     Console.print(panel.name)
   }
 }
@@ -22,11 +24,21 @@ fn report(exit_code: u8, message: Str) -> u8 {
   io.report(exit_code, "giraffe: {system.unquoted_line(message)}")
 }
 
+fn describe_misfit(seam: Seam) -> Text {
+  "seam {seam.name} is refused: {seam.first.name} is {mm_text(seam.first.length)} mm and "
+    + "{seam.second.name} is {mm_text(seam.second.length)} mm, which differ by "
+    + "{mm_text(seam.difference())} mm, and the ease is {mm_text(seam.ease)} mm"
+}
+
 fn main() -> u8 {
   options = cli.read<Options>("giraffe") catch e { return cli.report(e) }
   run(options) catch failure {
     return match failure {
       reader.Mistake(mistake) => report(1, "line {mistake.line}: {mistake.message}")
+      Misfits(refusal) => {
+        for seam in refusal.seams { _ = report(1, describe_misfit(seam)) }
+        1
+      }
       io.Error(error) => report(2, "{error}")
     }
   }

@@ -1,6 +1,9 @@
 // Reads a pattern file, whose format README.md describes.
 import ./outline { Coordinate, Point, mm_text }
-import ./panel { Edge, Flaw, Panel, PatchSize }
+import ./panel { Edge, Flaw, Length, Panel, PatchSize }
+import ./pattern { Pattern, Seam, Side }
+
+const default_ease = 3 * outline.micrometers_per_mm
 
 // What's wrong with a pattern file, in words for its maker.
 pub data Mistake { line: Int, message: Text }
@@ -25,6 +28,10 @@ fn Statement.number(self, word: Str) -> Coordinate {
   micrometers = (mm * F64(outline.micrometers_per_mm)).round()
   micrometers.to_int(-outline.max_micrometers, outline.max_micrometers)
     else fail @mistake("{word} mm is more than a kilometer")
+}
+
+fn Statement.length(self, word: Str) -> Length {
+  Length.of(@number(word)) else fail @mistake("{word} mm can't be less than 0")
 }
 
 fn Statement.patch_size(self, word: Str) -> PatchSize {
@@ -74,6 +81,57 @@ fn read_panel(heading: Statement, parts: [Statement]) -> Panel {
   }
 }
 
+fn Statement.side(self, word: Str, panels: [Panel]) -> Side {
+  (panel_name, some(edge_name)) =
+    word.cut('.') else fail @mistake("expected PANEL.EDGE, but found '{word}'")
+  panel_index = panels.find_where(each => each.name == panel_name)
+    else fail @mistake("there's no panel named {panel_name}")
+  edges = panels[panel_index].edges
+  edge = edges.find_where(each => each.name == edge_name)
+    else fail @mistake("panel {panel_name} has no edge named {edge_name}")
+  Side { name: word, panel: panel_index, edge, length: edges[edge].length() }
+}
+
+fn Statement.seam(self, panels: [Panel], usual_ease: Length) -> Seam {
+  ease = match @words {
+    [_, _, _, _] => usual_ease
+    [_, _, _, _, "ease", length] => @length(length)
+    else => fail @mistake("expected: seam NAME PANEL.EDGE PANEL.EDGE [ease LENGTH]")
+  }
+
+  name = @name(@words[1])
+  Seam { name, first: @side(@words[2], panels), second: @side(@words[3], panels), ease }
+}
+
+fn read_seams(statements: [Statement], panels: [Panel], usual_ease: Length) -> List<Seam> {
+  var seams = List<Seam>(), names = Set<Text>(), seam_of_edge = Map<Text, Text>()
+  for statement in statements {
+    seam = statement.seam(panels, usual_ease)
+    if not names.add(seam.name) {
+      fail statement.mistake("there's already a seam named {seam.name}")
+    }
+
+    for side in [seam.first, seam.second] {
+      if seam_of_edge.get(side.name) is some(earlier) {
+        fail statement.mistake("{side.name} is already sewn, in seam {earlier}")
+      }
+
+      seam_of_edge[side.name] = seam.name
+    }
+
+    seams.push(seam)
+  }
+
+  seams
+}
+
+// Reads a line such as `ease 5`, which a pattern may have just once.
+fn Statement.setting(self, earlier: Length?) -> Length {
+  [keyword, length] = @words else fail @mistake("expected: {@words[0]} LENGTH")
+  if earlier is not none { fail @mistake("the {keyword} is already set") }
+  @length(length)
+}
+
 // A statement, with the `edge` lines that follow it if it starts a panel.
 type Block { heading: Statement, parts: List<Statement> = [] }
 
@@ -96,8 +154,8 @@ fn split_into_blocks(text: Str) -> List<Block> {
   blocks
 }
 
-pub fn read_pattern(text: Str) -> List<Panel> {
-  var panels = List<Panel>()
+pub fn read_pattern(text: Str) -> Pattern {
+  var panels = List<Panel>(), seam_lines = List<Statement>(), ease: Length? = none
   for Block { heading, parts } in split_into_blocks(text) {
     match heading.words[0] {
       "panel" => {
@@ -110,6 +168,8 @@ pub fn read_pattern(text: Str) -> List<Panel> {
 
         panels.push(added)
       }
+      "seam" => seam_lines.push(heading)
+      "ease" => ease = heading.setting(ease)
       else => fail heading.mistake("a line can't start with '{heading.words[0]}'")
     }
   }
@@ -118,5 +178,5 @@ pub fn read_pattern(text: Str) -> List<Panel> {
     fail Mistake { line: 1, message: "the pattern has no panels" }
   }
 
-  panels
+  Pattern(panels, read_seams(seam_lines, panels, ease else default_ease))
 }

@@ -6,7 +6,7 @@ fn mistake_in(text: Str) -> Text {
 }
 
 test "a panel is read in micrometers, past comments and blank lines" {
-  [found] = read_pattern("\u{feff}# A puppet\r\n\n{ear}  # The end") else panic("one panel")
+  [found] = read_pattern("\u{feff}# A puppet\r\n\n{ear}  # The end").panels else panic("one panel")
   expect found.name == "ear" and found.patch_size == 30_000
   expect found.edges.map(edge => edge.name) == ["base", "rim"]
   expect found.corners()
@@ -15,7 +15,7 @@ test "a panel is read in micrometers, past comments and blank lines" {
 
 test "a panel that's drawn counterclockwise is the same panel" {
   backward = "panel ear patches 30\nedge rim 0,0 40,120.5 40,120.5 80,0\nedge base 80,0 0,0"
-  expect read_pattern(backward)[0].edges == read_pattern(ear)[0].edges
+  expect read_pattern(backward).panels[0].edges == read_pattern(ear).panels[0].edges
 }
 
 test "a badly written line is reported by its number" {
@@ -45,4 +45,54 @@ test "an outline that can't be cut out is refused" {
     == "1: panel ear: edge rim doesn't start where edge base ends"
   expect mistake_in("panel bow patches 30\nedge all 0,0 9,0 0,9 9,9 0,0")
     == "1: panel bow: its outline crosses or touches itself, on a line from 9,0"
+}
+
+// The hem of `a` is 100 mm long, and that of `b` is 105.
+const pair = """
+  panel a patches 30
+  edge hem 0,0 100,0
+  edge rest 100,0 50,50 0,0
+  panel b patches 30
+  edge hem 0,0 63,84
+  edge rest 63,84 0,50 0,0
+
+  """
+
+fn refused_seams(text: Str) -> List<Text> {
+  _ = read_pattern(text) catch pattern.Misfits(refusal) {
+    return refusal.seams.map(seam => seam.name)
+  }
+
+  []
+}
+
+test "edges may differ by exactly the ease, and no more, whichever is named first" {
+  seam = each("seam waist a.hem b.hem", "seam waist b.hem a.hem")
+  expect refused_seams("{pair}{seam}\nease 5") == []
+  expect refused_seams("{pair}{seam}\nease 4.999") == ["waist"]
+  expect refused_seams("{pair}{seam}") == ["waist"]
+}
+
+test "a seam's own ease takes the place of the pattern's" {
+  expect refused_seams("ease 0\nseam waist a.hem b.hem ease 5\n{pair}") == []
+  expect refused_seams("ease 9\nseam waist a.hem b.hem ease 0\n{pair}") == ["waist"]
+}
+
+test "a seam joins two edges that exist and aren't sewn yet" {
+  expect mistake_in("{pair}seam s a.hem")
+    == "7: expected: seam NAME PANEL.EDGE PANEL.EDGE [ease LENGTH]"
+  expect mistake_in("{pair}seam s a b") == "7: expected PANEL.EDGE, but found 'a'"
+  expect mistake_in("{pair}seam s a.hem c.hem") == "7: there's no panel named c"
+  expect mistake_in("{pair}seam s a.hem b.top") == "7: panel b has no edge named top"
+  expect mistake_in("{pair}seam s a.hem a.hem") == "7: a.hem is already sewn, in seam s"
+  expect mistake_in("{pair}seam s a.hem b.hem\nseam t a.rest b.hem")
+    == "8: b.hem is already sewn, in seam s"
+  expect mistake_in("{pair}seam s a.hem b.hem\nseam s a.rest b.rest")
+    == "8: there's already a seam named s"
+}
+
+test "the ease is one length, and isn't negative" {
+  expect mistake_in("ease") == "1: expected: ease LENGTH"
+  expect mistake_in("ease -1") == "1: -1 mm can't be less than 0"
+  expect mistake_in("ease 1\nease 2") == "2: the ease is already set"
 }
