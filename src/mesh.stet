@@ -167,3 +167,44 @@ fn Mesh.flip_thin_triangles(edit self, take suspects: List<Int>) {
     suspects.extend(ring)
   }
 }
+
+// How much the spacing may widen with each millimeter. A gradual change keeps the triangles plump.
+pub const spacing_slope = 0.3
+
+pub data TooManyVertices {}
+
+fn Mesh.side_length(self, side: Int) -> F64 {
+  (@places[@end(side)] - @places[@starts[side]]).length()
+}
+
+// Adds vertices inside the panel until no inner side is longer than the spacing at its ends. The
+// rim is left as it is, since it has to match the panels that are sewn to it.
+pub fn Mesh.refine(
+  edit self,
+  rim_spacings: [F64],
+  max_vertices: Int,
+  spacing_at: fn(Place) -> F64,
+) {
+  var spacings = copy rim_spacings
+
+  // Each pass cuts only the sides that are nearly the longest. Cutting a side of a triangle that
+  // has a much longer one would make slivers.
+  var longest = F64.infinity()
+  while longest > 0.0 {
+    cutoff = 0.8 * longest
+    longest = 0.0
+    for side in 0..@starts.size {
+      length = @side_length(side)
+      spacing = min(spacings[@starts[side]], spacings[@end(side)])
+      if length <= spacing or @twins[side] is none { continue }
+      longest = max(longest, min(length, cutoff))
+      if length < cutoff { continue }
+
+      if @places.size >= max_vertices { fail TooManyVertices {} }
+      middle = @places[@starts[side]].mix(@places[@end(side)], 0.5)
+      @places.push(middle)
+      spacings.push(min(spacing_at(middle), spacing + spacing_slope * length / 2.0))
+      @split(side, @places.size - 1)
+    }
+  }
+}

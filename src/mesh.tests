@@ -79,3 +79,32 @@ test "a flat diamond is cut along its short diagonal" {
     if mesh.twins[side] is not none { expect start is 0 | 2 }
   }
 }
+
+fn Mesh.inner_sides(self) -> List<Int> {
+  List.filled_by(@starts.size, side => side).filter(side => @twins[side] is not none)
+}
+
+test "refining keeps the cover exact, and leaves no long side" (reaches: [Reach; 12]) {
+  rim = rim_of(star(reaches), 15)
+  var mesh = Mesh(rim)
+  mesh.refine(List.filled(rim.size, 1.0), 10_000, _ => 1.0)
+  expect_exact_cover(mesh, rim)
+  expect mesh.inner_sides().all(side => mesh.side_length(side) <= 1.0)
+}
+
+test "a fine rim makes the mesh fine beside it, and not all over" {
+  rim = rim_of(star([6; 12]), 63)
+  var mesh = Mesh(rim)
+  mesh.refine(List.filled(rim.size, 0.2), 10_000, _ => 3.0)
+  expect_exact_cover(mesh, rim)
+  sides = mesh.inner_sides()
+  expect sides.all(side => mesh.starts[side] >= rim.size or mesh.side_length(side) <= 0.2)
+  expect sides.any(side => mesh.side_length(side) > 1.0)
+}
+
+test "refining stops at its limit" {
+  rim = rim_of(star([6; 12]), 0)
+  var mesh = Mesh(rim)
+  expect mesh.refine(List.filled(rim.size, 0.001), 100, _ => 0.001) fails TooManyVertices {}
+  expect mesh.places.size == 100
+}
