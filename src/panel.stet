@@ -1,5 +1,5 @@
 // One flat piece of fabric, as it's seen from its printed side.
-import ./outline { Point }
+import ./outline { Place, Point, to_mm }
 
 // A length in micrometers.
 pub type Length = Int where 0 <= it <= outline.max_micrometers
@@ -12,11 +12,21 @@ pub fn Edge.start(self) -> Point { @points[0] }
 pub fn Edge.end(self) -> Point { @points[@points.size - 1] }
 pub fn Edge.length(self) -> Int { outline.path_length(@points) }
 
+// A circle with a patch size of its own, which changes to the size around it over the distance
+// `fade` outside the circle.
+pub data Area { center: Point, radius: Length, fade: Length, patch_size: PatchSize }
+
+// How many millimeters outside the circle a place is, or 0 if it's inside.
+pub fn Area.distance_to(self, place: Place) -> F64 {
+  max((place - @center.place()).length() - to_mm(@radius), 0.0)
+}
+
 // The edges run clockwise, end to end, around an outline that doesn't touch itself.
 pub type Panel {
   pub readonly name: Text,
   pub readonly edges: List<Edge>,
   pub readonly patch_size: PatchSize,
+  pub readonly areas: List<Area>,
 }
 
 pub type Flaw = no_area | gap(from: Text, to: Text) | tangle(near: Point)
@@ -25,8 +35,12 @@ fn corners_of(edges: [Edge]) -> List<Point> {
   edges.flat_map(edge => copy edge.points[..edge.points.size - 1])
 }
 
+fn turned_around(edges: [Edge]) -> List<Edge> {
+  edges.reversed().map(edge => Edge { name: edge.name, points: edge.points.reversed() })
+}
+
 // The edges may be given in either direction around the panel.
-pub fn Panel.new(name: Str, edges: [Edge], patch_size: PatchSize) -> Panel {
+pub fn Panel.new(name: Str, edges: [Edge], patch_size: PatchSize, areas: [Area]) -> Panel {
   for at, edge in edges {
     next = edges[(at + 1) % edges.size]
     if edge.end() != next.start() { fail Flaw.gap(edge.name, next.name) }
@@ -36,10 +50,34 @@ pub fn Panel.new(name: Str, edges: [Edge], patch_size: PatchSize) -> Panel {
   if corners.size < 3 { fail Flaw.no_area }
   if outline.find_tangle(corners) is some(at) { fail Flaw.tangle(corners[at]) }
 
-  if outline.is_clockwise(corners) { return Panel { name, edges, patch_size } }
-  reversed = edges.reversed().map(edge => Edge { name: edge.name, points: edge.points.reversed() })
-  Panel { name, edges: reversed, patch_size }
+  clockwise = if outline.is_clockwise(corners) { copy edges } else { turned_around(edges) }
+  Panel { name, edges: clockwise, patch_size, areas }
 }
 
 // Every point of the outline once, clockwise from the start of the first edge.
 pub fn Panel.corners(self) -> List<Point> { corners_of(@edges) }
+
+// The patch size that's wanted at a place, in millimeters. A later area covers an earlier one.
+pub fn Panel.patch_size_at(self, place: Place) -> F64 {
+  var size = to_mm(@patch_size)
+  for area in @areas {
+    distance = area.distance_to(place)
+    inside = to_mm(area.patch_size)
+    if distance == 0.0 {
+      size = inside
+    } else if distance < to_mm(area.fade) {
+      size = inside + (size - inside) * distance / to_mm(area.fade)
+    }
+  }
+
+  size
+}
+
+fn mirror(point: Point) -> Point { Point { x: -point.x, y: point.y } }
+
+// The panel for the puppet's other side, flipped left to right.
+pub fn Panel.mirrored(self, name: Str) -> Panel {
+  edges = @edges.map(edge => Edge { name: edge.name, points: edge.points.map(mirror) })
+  areas = @areas.map(area => Area { ..area, center: mirror(area.center) })
+  Panel { name, edges: turned_around(edges), patch_size: @patch_size, areas }
+}

@@ -1,6 +1,6 @@
 // Reads a pattern file, whose format README.md describes.
 import ./outline { Coordinate, Point, mm_text }
-import ./panel { Edge, Flaw, Length, Panel, PatchSize }
+import ./panel { Area, Edge, Flaw, Length, Panel, PatchSize }
 import ./pattern { Pattern, Seam, Side }
 
 const default_ease = 3 * outline.micrometers_per_mm
@@ -51,6 +51,17 @@ fn Statement.edge(self) -> Edge {
   Edge { name: @name(name), points }
 }
 
+fn Statement.area(self) -> Area {
+  fade = match @words {
+    [_, _, "radius", _, "patches", _] => 0
+    [_, _, "radius", _, "patches", _, "fade", length] => @length(length)
+    else => fail @mistake("expected: area X,Y radius LENGTH patches SIZE [fade LENGTH]")
+  }
+
+  center = @point(@words[1])
+  Area { center, radius: @length(@words[3]), patch_size: @patch_size(@words[5]), fade }
+}
+
 fn describe(flaw: Flaw) -> Text {
   match flaw {
     :no_area => "its edges don't enclose anything"
@@ -62,12 +73,27 @@ fn describe(flaw: Flaw) -> Text {
 }
 
 // Reads a `panel` line, and the lines that belong to it.
-fn read_panel(heading: Statement, parts: [Statement]) -> Panel {
-  ["panel", name, "patches", size] =
-    heading.words else fail heading.mistake("expected: panel NAME patches SIZE")
+fn read_panel(heading: Statement, parts: [Statement], panels: [Panel]) -> Panel {
+  if heading.words is ["panel", name, "mirrors", original] {
+    if parts.first() is some(part) {
+      fail part.mistake("panel {name} takes its edges and areas from {original}")
+    }
 
-  var edges = List<Edge>()
+    found = panels.first_where(each => each.name == original)
+      else fail heading.mistake("there's no panel named {original} above this line")
+    return found.mirrored(heading.name(name))
+  }
+
+  ["panel", name, "patches", size] = heading.words
+    else fail heading.mistake("expected: panel NAME patches SIZE, or panel NAME mirrors PANEL")
+
+  var edges = List<Edge>(), areas = List<Area>()
   for part in parts {
+    if part.words[0] == "area" {
+      areas.push(part.area())
+      continue
+    }
+
     edge = part.edge()
     if edges.any(earlier => earlier.name == edge.name) {
       fail part.mistake("panel {name} already has an edge named {edge.name}")
@@ -76,7 +102,7 @@ fn read_panel(heading: Statement, parts: [Statement]) -> Panel {
     edges.push(edge)
   }
 
-  Panel(heading.name(name), edges, heading.patch_size(size)) catch Flaw(flaw) {
+  Panel(heading.name(name), edges, heading.patch_size(size), areas) catch Flaw(flaw) {
     fail heading.mistake("panel {name}: {describe(flaw)}")
   }
 }
@@ -132,7 +158,7 @@ fn Statement.setting(self, earlier: Length?) -> Length {
   @length(length)
 }
 
-// A statement, with the `edge` lines that follow it if it starts a panel.
+// A statement, with the `edge` and `area` lines that follow it if it starts a panel.
 type Block { heading: Statement, parts: List<Statement> = [] }
 
 fn split_into_blocks(text: Str) -> List<Block> {
@@ -142,7 +168,7 @@ fn split_into_blocks(text: Str) -> List<Block> {
     if words.is_empty() { continue }
 
     statement = Statement { line: index + 1, words }
-    if words[0] != "edge" {
+    if words[0] is not "edge" | "area" {
       blocks.push(Block { heading: statement })
     } else if edit blocks.last() is some(block) and block.heading.words[0] == "panel" {
       block.parts.push(statement)
@@ -159,7 +185,7 @@ pub fn read_pattern(text: Str) -> Pattern {
   for Block { heading, parts } in split_into_blocks(text) {
     match heading.words[0] {
       "panel" => {
-        added = read_panel(heading, parts)
+        added = read_panel(heading, parts, panels)
 
         // Many disks take Neck.svg and neck.svg for one file.
         if panels.first_where(each => each.name.equals_no_case_ascii(added.name)) is some(earlier) {

@@ -1,3 +1,5 @@
+import vectors { vec2 }
+
 const ear = "panel ear patches 30\nedge base 0,0 80,0\nedge rim 80,0 40,120.5 0,0\n"
 
 fn mistake_in(text: Str) -> Text {
@@ -22,7 +24,8 @@ test "a badly written line is reported by its number" {
   expect mistake_in("") == "1: the pattern has no panels"
   expect mistake_in("{ear}sleeve") == "4: a line can't start with 'sleeve'"
   expect mistake_in("edge a 0,0 1,1") == "1: this edge isn't under a panel"
-  expect mistake_in("panel ear") == "1: expected: panel NAME patches SIZE"
+  expect mistake_in("panel ear")
+    == "1: expected: panel NAME patches SIZE, or panel NAME mirrors PANEL"
   expect mistake_in("{ear}edge tip 0,0") == "4: expected: edge NAME X,Y X,Y ..."
   expect mistake_in("{ear}edge tip 0,0 5") == "4: expected a point X,Y, but found '5'"
   expect mistake_in("{ear}edge tip 0,0 5,nan")
@@ -95,4 +98,26 @@ test "the ease is one length, and isn't negative" {
   expect mistake_in("ease") == "1: expected: ease LENGTH"
   expect mistake_in("ease -1") == "1: -1 mm can't be less than 0"
   expect mistake_in("ease 1\nease 2") == "2: the ease is already set"
+}
+
+test "an area has its own patch size, which fades to the panel's" {
+  areas = "area 10,0 radius 20 patches 10 fade 40\narea 10,0 radius 5 patches 99"
+  found = read_pattern("{ear}{areas}").panels[0]
+  sizes = [10.0, 15.0, 16.0, 30.0, 50.0, 70.0, 900.0].map(x => found.patch_size_at(vec2(x, 0.0)))
+  expect sizes == [99.0, 99.0, 10.0, 10.0, 20.0, 30.0, 30.0]
+  expect mistake_in("{ear}area 1,1")
+    == "4: expected: area X,Y radius LENGTH patches SIZE [fade LENGTH]"
+}
+
+test "a mirrored panel has its edges and areas flipped" {
+  flipped = read_pattern("{ear}area 10,0 radius 1 patches 5\npanel other mirrors ear").panels[1]
+  expect flipped.name == "other" and outline.is_clockwise(flipped.corners())
+  expect flipped.edges[1]
+    == Edge { name: "base", points: [Point { x: -80_000, y: 0 }, Point { x: 0, y: 0 }] }
+  expect flipped.patch_size_at(vec2(-10.0, 0.0)) == 5.0
+  expect flipped.patch_size_at(vec2(10.0, 0.0)) == 30.0
+  expect mistake_in("panel other mirrors ear\n{ear}")
+    == "1: there's no panel named ear above this line"
+  expect mistake_in("{ear}panel other mirrors ear\nedge a 0,0 1,1")
+    == "5: panel other takes its edges and areas from ear"
 }
