@@ -1,0 +1,97 @@
+// Pairs up points along the two edges of a seam. The ease is spread evenly, so a point that's a
+// third of the way along one edge meets the point that's a third of the way along the other.
+import ./mesh { RimPoint, TooManyVertices }
+import ./outline { Place, Point, to_mm }
+import ./panel { Panel }
+
+// How many of the mesh's longest sides it takes to cross a patch.
+pub const sides_per_patch = 20.0
+
+// The longest that the mesh's sides may be at a place. It narrows on the way to an area of small
+// patches, so that the area can't hide between two vertices.
+pub fn spacing_at(panel: Panel, place: Place) -> F64 {
+  var spacing = panel.patch_size_at(place) / sides_per_patch
+  for area in panel.areas {
+    inside = to_mm(area.patch_size) / sides_per_patch
+    spacing = min(spacing, inside + mesh.spacing_slope * area.distance_to(place))
+  }
+
+  spacing
+}
+
+// An edge, in the direction that it's sewn. `fractions` says how far along it each point is, from 0
+// to 1, and `length` is in millimeters.
+pub type Track { panel: read Panel, points: List<Point>, fractions: List<F64>, length: F64 }
+
+pub fn Track.new(panel: Panel, points: [Point]) -> Track {
+  var length = 0.0, distances: List<F64> = [0.0]
+  for at in 1..points.size {
+    length += (points[at].place() - points[at - 1].place()).length()
+    distances.push(length)
+  }
+
+  Track { panel, points, fractions: distances.map(distance => distance / length), length }
+}
+
+fn Track.corner(self, at: Int) -> RimPoint {
+  RimPoint { place: @points[at].place(), corner: @points[at] }
+}
+
+// The point at a fraction that falls between the corner `next` and the one before it.
+fn Track.before_corner(self, next: Int, fraction: F64) -> RimPoint {
+  share = (fraction - @fractions[next - 1]) / (@fractions[next] - @fractions[next - 1])
+  RimPoint { place: @points[next - 1].place().mix(@points[next].place(), share) }
+}
+
+// Two points that are one once the seam is sewn.
+pub data Stitch { first: RimPoint, second: RimPoint, spacing: F64 }
+
+type Needle { first: Track, second: Track, max_stitches: Int, stitches: List<Stitch> = [] }
+
+fn Needle.stitch(self, first: RimPoint, second: RimPoint) -> Stitch {
+  spacing = min(spacing_at(@first.panel, first.place), spacing_at(@second.panel, second.place))
+  Stitch { first, second, spacing }
+}
+
+fn halfway(a: RimPoint, b: RimPoint) -> RimPoint { RimPoint { place: a.place.mix(b.place, 0.5) } }
+
+// Sews straight on to `end`, with as many stitches on the way as the finer side needs.
+fn Needle.sew_to(edit self, end: Stitch) {
+  if @stitches.size >= @max_stitches { fail TooManyVertices {} }
+  if @stitches.last() is some(start) {
+    gap = max(
+      (end.first.place - start.first.place).length(),
+      (end.second.place - start.second.place).length(),
+    )
+    if gap > min(start.spacing, end.spacing) {
+      @sew_to(@stitch(halfway(start.first, end.first), halfway(start.second, end.second)))
+      return @sew_to(end)
+    }
+  }
+
+  @stitches.push(end)
+}
+
+// Returns the stitches from the start of both tracks to their end. Each corner of either has one.
+pub fn sew(first: Track, second: Track, max_stitches: Int) -> List<Stitch> {
+  // Corners that are this near to facing each other share a stitch. It's less than half of the
+  // micrometer that separates two corners of one edge, so no corner has two partners.
+  tolerance = 0.0004 / max(first.length, second.length)
+
+  var needle = Needle { first, second, max_stitches }, next_first = 0, next_second = 0
+  while next_first < first.points.size {
+    (along_first, along_second) = (first.fractions[next_first], second.fractions[next_second])
+    var on_first = first.corner(next_first), on_second = second.corner(next_second)
+    if along_first < along_second - tolerance {
+      on_second = second.before_corner(next_second, along_first)
+    } else if along_second < along_first - tolerance {
+      on_first = first.before_corner(next_first, along_second)
+    }
+
+    needle.sew_to(needle.stitch(on_first, on_second))
+    if on_first.corner is not none { next_first += 1 }
+    if on_second.corner is not none { next_second += 1 }
+  }
+
+  needle.stitches
+}
