@@ -177,15 +177,21 @@ fn Mesh.side_length(self, side: Int) -> F64 {
   (@places[@end(side)] - @places[@starts[side]]).length()
 }
 
-// Adds vertices inside the panel until no inner side is longer than the spacing at its ends. The
-// rim is left as it is, since it has to match the panels that are sewn to it.
+// Adds vertices inside the panel until no inner side is longer than the spacing at both its ends.
+// The rim is left as it is, since it has to match the panels that are sewn to it.
 pub fn Mesh.refine(
   edit self,
   rim_spacings: [F64],
   max_vertices: Int,
   spacing_at: fn(Place) -> F64,
 ) {
+  // The triangle on a long side of the rim needs long inner sides too, or cutting would never end.
   var spacings = copy rim_spacings
+  for side in @rim_sides {
+    for vertex in [@starts[side], @end(side)] {
+      spacings[vertex] = max(spacings[vertex], @side_length(side))
+    }
+  }
 
   // Each pass cuts only the sides that are nearly the longest. Cutting a side of a triangle that
   // has a much longer one would make slivers.
@@ -195,15 +201,15 @@ pub fn Mesh.refine(
     longest = 0.0
     for side in 0..@starts.size {
       length = @side_length(side)
-      spacing = min(spacings[@starts[side]], spacings[@end(side)])
-      if length <= spacing or @twins[side] is none { continue }
+      (at_start, at_end) = (spacings[@starts[side]], spacings[@end(side)])
+      if length <= max(at_start, at_end) or @twins[side] is none { continue }
       longest = max(longest, min(length, cutoff))
       if length < cutoff { continue }
 
       if @places.size >= max_vertices { fail TooManyVertices {} }
       middle = @places[@starts[side]].mix(@places[@end(side)], 0.5)
       @places.push(middle)
-      spacings.push(min(spacing_at(middle), spacing + spacing_slope * length / 2.0))
+      spacings.push(min(spacing_at(middle), min(at_start, at_end) + spacing_slope * length / 2.0))
       @split(side, @places.size - 1)
     }
   }

@@ -98,13 +98,20 @@ test "a fine rim makes the mesh fine beside it, and not all over" {
   mesh.refine(List.filled(rim.size, 0.2), 10_000, _ => 3.0)
   expect_exact_cover(mesh, rim)
   sides = mesh.inner_sides()
-  expect sides.all(side => mesh.starts[side] >= rim.size or mesh.side_length(side) <= 0.2)
+  expect sides.all(side => mesh.starts[side] >= rim.size or mesh.side_length(side) <= 0.4)
   expect sides.any(side => mesh.side_length(side) > 1.0)
 }
 
-test "refining stops at its limit" {
-  rim = rim_of(star([6; 12]), 0)
+test "refining ends even if the rim is much coarser than the spacing" (reaches: [Reach; 12]) {
+  rim = rim_of(star(reaches), 0)
   var mesh = Mesh(rim)
-  expect mesh.refine(List.filled(rim.size, 0.001), 100, _ => 0.001) fails TooManyVertices {}
-  expect mesh.places.size == 100
+  mesh.refine(List.filled(rim.size, 0.5), 10_000, _ => 0.5)
+  expect_exact_cover(mesh, rim)
+}
+
+test "refining stops at its limit" {
+  rim = rim_of(star([6; 12]), 63)
+  var mesh = Mesh(rim)
+  expect mesh.refine(List.filled(rim.size, 0.001), 1000, _ => 0.001) fails TooManyVertices {}
+  expect mesh.places.size == 1000
 }

@@ -46,6 +46,8 @@ fn Track.before_corner(self, next: Int, fraction: F64) -> RimPoint {
 // Two points that are one once the seam is sewn.
 pub data Stitch { first: RimPoint, second: RimPoint, spacing: F64 }
 
+pub fn Stitch.flipped(self) -> Stitch { Stitch { ..self, first: @second, second: @first } }
+
 type Needle { first: Track, second: Track, max_stitches: Int, stitches: List<Stitch> = [] }
 
 fn Needle.stitch(self, first: RimPoint, second: RimPoint) -> Stitch {

@@ -1,0 +1,131 @@
+// The puppet's skin as though it were already sewn. It's made of spots, and every vertex of every
+// panel's mesh lies on one. The vertices that a stitch joins lie on the same spot, so whatever is
+// worked out for a spot holds on both sides of a seam.
+import graph
+import ./mesh { Mesh, RimPoint }
+import ./panel { Panel }
+import ./pattern { Pattern, Seam, Side }
+import ./stitches { Stitch, Track }
+
+// A panel's mesh, and the spot for each of its vertices.
+pub data Piece { mesh: Mesh, spots: List<Int> }
+
+// The pieces are in the order of the pattern's panels.
+pub type Cloth { pub readonly pieces: List<Piece>, pub readonly spot_count: Int }
+
+// Both panels' edges run clockwise, so with the printed sides out they pass each other in opposite
+// directions.
+fn sew_seam(panels: [Panel], seam: Seam, max_stitches: Int) -> List<Stitch> {
+  (first, second) = (panels[seam.first.panel], panels[seam.second.panel])
+  stitches.sew(
+    Track(first, first.edges[seam.first.edge].points),
+    Track(second, second.edges[seam.second.edge].points.reversed()),
+    max_stitches,
+  )
+}
+
+// Lists each edge's stitches, by its panel's index and its own. They run clockwise, and `first` is
+// their point on that edge. An open edge is treated as if it faced itself.
+fn stitch_edges(pattern: Pattern, max_stitches: Int) -> Map<(Int, Int), List<Stitch>> {
+  var by_edge = Map<(Int, Int), List<Stitch>>(), room = max_stitches
+  for seam in pattern.seams {
+    sewn = sew_seam(pattern.panels, seam, room)
+    room -= sewn.size
+    by_edge[(seam.second.panel, seam.second.edge)] = sewn.reversed().map(stitch => stitch.flipped())
+    by_edge[(seam.first.panel, seam.first.edge)] = sewn
+  }
+
+  for panel_index, panel in pattern.panels {
+    for edge_index, edge in panel.edges {
+      if by_edge.has((panel_index, edge_index)) { continue }
+      hem = stitches.sew(Track(panel, edge.points), Track(panel, edge.points), room)
+      room -= hem.size
+      by_edge[(panel_index, edge_index)] = hem
+    }
+  }
+
+  by_edge
+}
+
+// Gives each vertex its spot, and numbers the spots from 0 with no gaps.
+fn assign_spots(vertex_count: Size, joins: [(Size, Size)]) -> List<Int> {
+  require every (a, b) in joins { a < vertex_count and b < vertex_count }
+  claim result.size == vertex_count
+
+  // Vertices that are stitched together lie on one spot.
+  claim every (a, b) in joins { result[a] == result[b] }
+
+  var sets = graph.UnionFind.new()
+  for at, (a, b) in joins {
+    invariant every (c, d) in joins[..at] { sets.smallest_in_set(c) == sets.smallest_in_set(d) }
+
+    _ = sets.union(a, b)
+  }
+
+  spec joined = sets
+  var spots = List<Int>(), spot_count = 0
+  for vertex in 0..vertex_count {
+    invariant spots.size == vertex and sets.has_same_roots(joined)
+    invariant every done in 0..vertex {
+      0 <= joined.smallest_in_set(done) <= done
+        and spots[done] == spots[joined.smallest_in_set(done)]
+    }
+
+    lowest = sets.find(vertex)
+    if lowest < vertex {
+      spots.push(spots[lowest])
+    } else {
+      spots.push(spot_count)
+      spot_count += 1
+    }
+  }
+
+  spots
+}
+
+// Fails with TooManyVertices if the meshes would need more than `max_vertices` between them.
+pub fn Cloth.new(pattern: Pattern, max_vertices: Int) -> Cloth {
+  stitches_by_edge = stitch_edges(pattern, max_vertices)
+
+  // Here the vertices of all the meshes are counted in one sequence.
+  var meshes = List<Mesh>(), vertex_count = 0, vertices_by_edge = Map<(Int, Int), List<Int>>()
+  for panel_index, panel in pattern.panels {
+    var rim = List<Stitch>()
+    for edge_index in 0..panel.edges.size {
+      along = stitches_by_edge[(panel_index, edge_index)]
+      var vertices = List.filled_by(along.size, at => vertex_count + rim.size + at)
+
+      // An edge's last vertex is the next edge's first.
+      if edge_index == panel.edges.size - 1 { vertices[along.size - 1] = vertex_count }
+      rim.extend(along[..along.size - 1])
+      vertices_by_edge[(panel_index, edge_index)] = vertices
+    }
+
+    var panel_mesh = Mesh(rim.map(stitch => stitch.first))
+    panel_mesh.refine(
+      rim.map(stitch => stitch.spacing),
+      max_vertices - vertex_count,
+      place => stitches.spacing_at(panel, place),
+    )
+    vertex_count += panel_mesh.places.size
+    meshes.push(panel_mesh)
+  }
+
+  var joins = List<(Size, Size)>()
+  for seam in pattern.seams {
+    facing = vertices_by_edge[(seam.second.panel, seam.second.edge)].reversed()
+    for at, vertex in vertices_by_edge[(seam.first.panel, seam.first.edge)] {
+      joins.push((vertex, facing[at]))
+    }
+  }
+
+  spots = assign_spots(vertex_count, joins)
+  var pieces = List<Piece>(), start = 0
+  for panel_mesh in take meshes {
+    end = start + panel_mesh.places.size
+    pieces.push(Piece { mesh: panel_mesh, spots: spots[start..end] })
+    start = end
+  }
+
+  Cloth { pieces, spot_count: 1 + (spots.max() else panic("a pattern has a panel")) }
+}

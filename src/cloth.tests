@@ -1,0 +1,57 @@
+import vectors { vec2 }
+import ./reader
+import ./samples { rectangle, slit }
+
+fn cloth_of(text: Str) -> Cloth { Cloth(reader.read_pattern(text), 100_000) }
+
+fn Piece.spot_at(self, x: F64, y: F64) -> Int {
+  @spots[
+    @mesh.places.find_where(place => (place - vec2(x, y)).length() < 1e-6) else panic("a vertex")
+  ]
+}
+
+// Spots, less sides, plus triangles. It's 1 for a sheet, 0 for a tube and 2 for a closed bag.
+fn Cloth.euler_number(self) -> Int {
+  var sides = Set<(Int, Int)>(), triangles = 0
+  for Piece { mesh: found, spots } in @pieces {
+    triangles += found.starts.size / 3
+    for side, start in found.starts {
+      (a, b) = (spots[start], spots[found.end(side)])
+      _ = sides.add((min(a, b), max(a, b)))
+    }
+  }
+
+  @spot_count - sides.size + triangles
+}
+
+test "a seam joins its edges with both printed sides out, and joins nothing else" {
+  cloth =
+    cloth_of(rectangle("a", 20, 40, 100) + rectangle("b", 20, 42, 50) + "seam s a.right b.left")
+  [a, b] = cloth.pieces else panic("two pieces")
+  expect a.spot_at(20.0, 0.0) == b.spot_at(0.0, 0.0)
+  expect a.spot_at(20.0, 10.0) == b.spot_at(0.0, 10.5)
+  expect a.spot_at(20.0, 40.0) == b.spot_at(0.0, 42.0)
+  for vertex, place in a.mesh.places { expect b.spots.has(a.spots[vertex]) == (place.x == 20.0) }
+  expect Set.of(a.spots).size == a.spots.size
+  expect cloth.euler_number() == 1
+}
+
+test "a panel can be sewn to itself, as a tube or at a dart" {
+  expect cloth_of(rectangle("a", 40, 30, 60) + "seam s a.right a.left").euler_number() == 0
+  darted = cloth_of("{slit}seam dart slit.down slit.up").pieces[0]
+  expect darted.spot_at(49.9, 0.0) == darted.spot_at(50.1, 0.0)
+}
+
+test "a panel and its mirror image close into a bag" {
+  var text = rectangle("a", 30, 20, 60) + "panel b mirrors a\n"
+  for edge in ["top", "right", "bottom", "left"] { text.add("seam {edge} a.{edge} b.{edge}\n") }
+  cloth = cloth_of(text)
+  expect cloth.pieces[0].spot_at(30.0, 20.0) == cloth.pieces[1].spot_at(-30.0, 20.0)
+  expect cloth.pieces[0].spot_at(0.0, 2.5) == cloth.pieces[1].spot_at(0.0, 2.5)
+}
+
+test "three panels that meet at a corner share its spot" {
+  panels = ["a", "b", "c"].map(name => rectangle(name, 10, 10, 60)).join("")
+  cloth = cloth_of("{panels}seam ab a.top b.left\nseam bc b.top c.left")
+  expect cloth.pieces.all(piece => piece.spot_at(0.0, 0.0) == cloth.pieces[0].spot_at(0.0, 0.0))
+}
