@@ -1,0 +1,123 @@
+// Grows a patch outward over the sewn cloth, by the fast marching method.
+//
+// Distances here are in patches: 1 is the patch size that's wanted at that place. So a patch grows
+// slowly where patches are small, and the same numbers suit every part of the puppet.
+import arrays
+import ./cloth { Cloth }
+import ./panel { Panel }
+
+// `lengths[i]` is that of the side which faces `spots[i]`.
+type Triangle { spots: [Int; 3], lengths: [F64; 3] }
+
+// The cloth's triangles, with no record of which panel each is from. Triangle t has the corners 3t,
+// 3t + 1 and 3t + 2, and `corners[offsets[s]..offsets[s + 1]]` are those on spot s.
+pub type Ground { triangles: List<Triangle>, corners: List<Int>, offsets: List<Int> }
+
+pub fn Ground.new(panels: [Panel], sewn: Cloth) -> Ground {
+  var triangles = List<Triangle>()
+  for index, piece in sewn.pieces {
+    for first in 0..piece.mesh.starts.size by 3 {
+      vertices = arrays.map([0, 1, 2], at => piece.mesh.starts[first + at])
+      [a, b, c] = arrays.map(vertices, vertex => piece.mesh.places[vertex])
+      patch_size = panels[index].patch_size_at((a + b + c).scale(1.0 / 3.0))
+      triangles.push(Triangle {
+        spots: arrays.map(vertices, vertex => piece.spots[vertex]),
+        lengths: arrays.map([c - b, a - c, b - a], side => side.length() / patch_size),
+      })
+    }
+  }
+
+  // This is a counting sort of the corners by their spots.
+  var offsets = List.filled(sewn.spot_count + 1, 0), corners = List.filled(3 * triangles.size, 0)
+  for triangle in triangles {
+    for spot in triangle.spots { offsets[spot] += 1 }
+  }
+
+  for spot in 1..offsets.size { offsets[spot] += offsets[spot - 1] }
+  for corner in 0..corners.size {
+    spot = triangles[corner / 3].spots[corner % 3]
+    offsets[spot] -= 1
+    corners[offsets[spot]] = corner
+  }
+
+  Ground { triangles, corners, offsets }
+}
+
+pub fn Ground.spot_count(self) -> Int { @offsets.size - 1 }
+
+// How far a patch has grown at corner C of a triangle, if its front is straight, and reached A and
+// B at these distances. It's none if such a front wouldn't come to C through the side AB.
+fn distance_across(at_a: F64, at_b: F64, ab: F64, bc: F64, ca: F64) -> F64? {
+  if (at_b - at_a).abs() >= ab { return none }
+
+  // With A at the origin and B on the x axis, C is at (x, y), and the front moves toward it.
+  x = (ab * ab + ca * ca - bc * bc) / (2.0 * ab)
+  y = max(ca * ca - x * x, 0.0).sqrt()
+  heading_x = (at_b - at_a) / ab
+  heading_y = (1.0 - heading_x * heading_x).sqrt()
+  entry = x - y * heading_x / heading_y
+  if 0.0 <= entry <= ab { at_a + heading_x * x + heading_y * y } else { none }
+}
+
+pub data Reached { spot: Int, distance: F64 }
+
+fn is_nearer(a: Reached, b: Reached) -> Bool { a.distance < b.distance }
+
+// Room to grow one patch after another. It's clear again after each, so that a patch costs only as
+// much as the spots that it reaches.
+pub type Grower { ground: read Ground, distances: List<F64>, is_settled: List<Bool> }
+
+pub fn Grower.new(ground: Ground) -> Grower {
+  count = ground.spot_count()
+  Grower {
+    ground,
+    distances: List.filled(count, F64.infinity()),
+    is_settled: List.filled(count, false),
+  }
+}
+
+// The distance to corner `to` of a triangle from corner `from`, which has just been settled.
+fn Grower.distance_over(self, triangle: Triangle, from: Int, to: Int) -> F64 {
+  third = 3 - from - to
+  at_from = @distances[triangle.spots[from]]
+  along_side = at_from + triangle.lengths[third]
+  if not @is_settled[triangle.spots[third]] { return along_side }
+
+  at_third = @distances[triangle.spots[third]]
+  lengths = triangle.lengths
+  distance_across(at_from, at_third, lengths[to], lengths[from], lengths[third]) else along_side
+}
+
+// Returns every spot within `reach` of the center, which comes first.
+pub fn Grower.grow(edit self, center: Int, reach: F64) -> List<Reached> {
+  var reached = List<Reached>(), front = Heap<Reached>()
+  @distances[center] = 0.0
+  front.push(Reached { spot: center, distance: 0.0 }, is_nearer)
+  while front.pop(is_nearer) is some(nearest) {
+    if @is_settled[nearest.spot] { continue }
+    @is_settled[nearest.spot] = true
+    reached.push(nearest)
+
+    for corner in @ground.corners[
+      @ground.offsets[nearest.spot]..@ground.offsets[nearest.spot + 1]
+    ] {
+      triangle = @ground.triangles[corner / 3]
+      for to in [(corner + 1) % 3, (corner + 2) % 3] {
+        spot = triangle.spots[to]
+        if @is_settled[spot] { continue }
+        distance = @distance_over(triangle, corner % 3, to)
+        if distance < @distances[spot] and distance <= reach {
+          @distances[spot] = distance
+          front.push(Reached { spot, distance }, is_nearer)
+        }
+      }
+    }
+  }
+
+  for Reached { spot, .. } in reached {
+    @distances[spot] = F64.infinity()
+    @is_settled[spot] = false
+  }
+
+  reached
+}
