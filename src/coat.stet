@@ -1,0 +1,63 @@
+// Scatters patch centers over the sewn cloth, grows them, and gives each patch its color.
+import random
+import ./cloth { Cloth }
+import ./growth { Ground, Grower }
+import ./marks { Distance, Mark, Race, one_patch }
+import ./panel { Panel }
+
+// No center is put nearer than this to another, and no spot is farther from one. At this spacing, a
+// patch and its share of the channels cover about a square of the patch size.
+const center_spacing = 830_000
+
+const channel_width = 75_000
+
+pub data Color { red: u8, green: u8, blue: u8 }
+
+pub fn Color.hex(self) -> Text { "#{@red.hex(2)}{@green.hex(2)}{@blue.hex(2)}" }
+
+pub const channel_color = Color { red: 0xf4, green: 0xe8, blue: 0xcf }
+const tawny = Color { red: 0xb4, green: 0x6c, blue: 0x2c }
+const chestnut = Color { red: 0x7c, green: 0x3e, blue: 0x1a }
+
+fn blend(from: u8, to: u8, percent: Int) -> u8 { u8((from * (100 - percent) + to * percent) / 100) }
+
+// Most patches are near the middle of the range, as on one animal.
+fn random_color(edit rng: random.Rng) -> Color {
+  percent = rng.between(0, 50) + rng.between(0, 50)
+  Color {
+    red: blend(tawny.red, chestnut.red, percent),
+    green: blend(tawny.green, chestnut.green, percent),
+    blue: blend(tawny.blue, chestnut.blue, percent),
+  }
+}
+
+// There's a mark for each spot of the cloth, and a color for each patch.
+pub data Coat { marks: List<Mark>, colors: List<Color> }
+
+fn to_distance(patches: F64) -> Distance {
+  Distance((patches * F64(one_patch)).to_int() else panic("a distance is within the reach"))
+}
+
+pub fn Coat.new(panels: [Panel], sewn: Cloth, seed: Int) -> Coat {
+  var rng = random.new(seed)
+  ground = Ground(panels, sewn)
+  var candidates = List.filled_by(sewn.spot_count, spot => spot)
+  rng.shuffle(edit candidates)
+
+  // Each patch grows past any border that it can have, to show its neighbors how near it is.
+  reach = F64(center_spacing + marks.max_lead) / F64(one_patch)
+  var grower = Grower(ground)
+  var races = List.filled(sewn.spot_count, Race.new())
+  var colors = List<Color>()
+  for center in candidates {
+    if races[center].first <= center_spacing { continue }
+    for reached in grower.grow(center, reach) {
+      races[reached.spot].enter(colors.size, to_distance(reached.distance))
+    }
+
+    colors.push(random_color(edit rng))
+  }
+
+  spot_marks = races.map(race => race.mark(channel_width) else panic("every spot was a candidate"))
+  Coat { marks: spot_marks, colors }
+}

@@ -1,0 +1,57 @@
+import ./outline { Place }
+import ./reader
+import ./samples { rectangle }
+
+// The area in square millimeters that each patch won, with its share of the channels, counting only
+// the triangles that `is_counted` accepts.
+fn areas_won(text: Str, seed: Int, is_counted: fn(Place) -> Bool) -> Map<Int, F64> {
+  found = reader.read_pattern(text)
+  sewn = Cloth(found, 1_000_000)
+  grown = Coat(found.panels, sewn, seed)
+  var areas = Map<Int, F64>()
+  for piece in sewn.pieces {
+    for first in 0..piece.mesh.starts.size by 3 {
+      [a, b, c] = piece.mesh.starts[first..first + 3].map(vertex => piece.mesh.places[vertex])
+        else panic("three corners")
+      if not is_counted(a) { continue }
+      winner = grown.marks[piece.spots[piece.mesh.starts[first]]].patch
+      areas.get_or_insert(winner, 0.0) += (b - a).cross(c - a) / 2.0
+    }
+  }
+
+  areas
+}
+
+fn typical_size(areas: Map<Int, F64>) -> F64 {
+  areas.values().sorted_by(area => area)[areas.size / 2].sqrt()
+}
+
+// It has no open edges to cut patches short.
+const torus = "seam around a.left a.right\nseam along a.top a.bottom\n"
+
+test "patches come out at the size that was asked for" {
+  size = typical_size(areas_won("{rectangle("a", 280, 280, 40)}{torus}", each(1, 2), _ => true))
+  expect 36.0 < size < 44.0
+}
+
+test "an area's patches come out at the area's size" {
+  text = "{rectangle("a", 400, 400, 200)}area 200,200 radius 100 patches 20"
+  areas =
+    areas_won(text, 1, place => (place.x - 200.0).abs() < 70.0 and (place.y - 200.0).abs() < 70.0)
+
+  // Patches that the square cuts are counted too, so it holds about 8 by 8 and not 7 by 7.
+  expect 54 <= areas.size <= 74
+}
+
+test "a panel smaller than a patch gets one to itself" {
+  text = rectangle("a", 10, 10, 900) + rectangle("b", 10, 10, 900)
+  expect areas_won(text, 1, _ => true).values() == [100.0, 100.0]
+}
+
+test "a patch is always darker than the channels" (seed: Int) {
+  var rng = random.new(seed)
+  color = random_color(edit rng)
+  expect color.red < 190 and color.green < 120 and color.blue < 60
+}
+
+expect Color { red: 0xb4, green: 0x06, blue: 0 }.hex() == "#b40600"

@@ -1,0 +1,75 @@
+// Decides what each spot of the cloth belongs to, from how far each patch had to grow to get there.
+
+// Distances are whole millionths of a patch, so that the rules below are exact.
+pub const one_patch = 1_000_000
+const out_of_reach = 10 * one_patch
+
+pub type Distance = Int where 0 <= it <= out_of_reach
+
+// How near the three nearest patches are to a spot, and which is the nearest.
+pub type Race {
+  pub readonly winner: Size? = none,
+  pub readonly first: Distance = out_of_reach,
+  pub readonly second: Distance = out_of_reach,
+  pub readonly third: Distance = out_of_reach,
+}
+  claim @first <= @second <= @third
+
+pub fn Race.new() -> Race { Race {} }
+
+pub fn Race.enter(edit self, patch: Size, distance: Distance) {
+  // The nearest patch wins, and of two that are as near, the earlier one.
+  claim @first == min(old @first, distance)
+  claim @winner == if distance < old @first { some(patch) } else { old @winner }
+
+  if distance < @first { @winner = patch }
+  @third = min(@third, max(@second, distance))
+  @second = min(@second, max(@first, distance))
+  @first = min(@first, distance)
+}
+
+// The lead that a patch needs over the next to show at a spot. Anything closer is channel.
+pub type Margin = Distance where it > 0
+
+// `patch` is the nearest to a spot, and `lead` says how much nearer than any other.
+pub data Mark { patch: Size, lead: Distance, margin: Margin }
+
+// A patch covers the places where its level is above 0. Between spots, the level is blended from
+// those at the corners of the triangle.
+pub fn Mark.level(self, patch: Size) -> Int {
+  if patch == @patch { @lead - @margin } else { -@lead - @margin }
+}
+
+// The patch that covers this spot, or none if it's in a channel.
+pub fn Mark.owner(self) -> Size? {
+  claim every patch: Size { (result == patch) == (@level(patch) > 0) }
+
+  if @lead > @margin { @patch } else { none }
+}
+
+// No place in a triangle is inside or on the border of two patches, so there's always some channel
+// between them. The weights say where the place is.
+pub proof fn patches_never_touch(marks: [Mark; 3], weights: [Size; 3], one: Size, other: Size) {
+  require one != other, weights[0] + weights[1] + weights[2] > 0
+
+  claim blended_level(marks, weights, one) < 0 or blended_level(marks, weights, other) < 0
+}
+
+spec fn blended_level(marks: [Mark; 3], weights: [Size; 3], patch: Size) -> Int {
+  weights[0] * marks[0].level(patch)
+    + weights[1] * marks[1].level(patch)
+    + weights[2] * marks[2].level(patch)
+}
+
+// A third patch that's within this distance of the second rounds off the winner's corner.
+const corner_size = 220_000
+
+// Patches that lose by more than this make no difference to the outline of the winner.
+pub const max_lead = 450_000
+
+// `channel` is about the width of the channels near this spot.
+pub fn Race.mark(self, channel: Margin) -> Mark? {
+  lead = min(@second - @first, max_lead)
+  closeness = max(corner_size - (min(@third - @first, max_lead) - lead), 0)
+  Mark { patch: try @winner, lead, margin: channel + closeness * closeness / (4 * corner_size) }
+}
