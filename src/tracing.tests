@@ -1,0 +1,89 @@
+import random
+import vectors { vec2 }
+import ./cloth { Cloth }
+import ./reader
+import ./samples { rectangle, slit }
+
+// Counts the borders that a ray to the right crosses, and uses nothing of the mesh.
+fn Shape.covers(self, place: Place) -> Bool {
+  var is_inside = false
+  for corners in @loops {
+    for at, a in corners {
+      b = corners[(at + 1) % corners.size]
+      if (a.y > place.y) == (b.y > place.y) { continue }
+      if place.x < a.x + (place.y - a.y) / (b.y - a.y) * (b.x - a.x) { is_inside = not is_inside }
+    }
+  }
+
+  is_inside
+}
+
+fn patches_at(shapes: [Shape], x: F64, y: F64) -> List<Int> {
+  shapes.filter(shape => shape.covers(vec2(x, y))).map(shape => shape.patch)
+}
+
+fn trace_panels(text: Str, seed: Int) -> List<List<Shape>> {
+  found = reader.read_pattern(text)
+  sewn = Cloth(found, 100_000)
+  grown = Coat(found.panels, sewn, seed)
+  sewn.pieces.map(piece => Tracer(piece, grown).shapes())
+}
+
+// Far enough inside an edge to be clear of rounding.
+const hair = 1e-9
+
+test "the same patch is on both sides of an eased seam, all the way along" {
+  text = "{rectangle("a", 60, 200, 60)}{rectangle("b", 30, 210, 35)}seam s a.right b.left ease 10"
+  [a, b] = trace_panels(text, each(0..6)) else panic("two panels")
+  var seen = Set<List<Int>>()
+  for step in 0..400 {
+    along = (F64(step) + 0.37) / 400.0
+    here = patches_at(a, 60.0 - hair, 200.0 * along)
+    expect here == patches_at(b, hair, 210.0 * along)
+    _ = seen.add(here)
+  }
+
+  expect seen.has([]) and seen.size >= 4
+}
+
+test "patches continue across a dart" {
+  [shapes] = trace_panels("{slit}seam dart slit.down slit.up", each(0..6)) else panic("one panel")
+  for step in 0..200 {
+    along = (F64(step) + 0.37) / 200.0
+    gap = 0.1 * (1.0 - along) + hair
+    expect patches_at(shapes, 50.0 - gap, 90.0 * along)
+      == patches_at(shapes, 50.0 + gap, 90.0 * along)
+  }
+}
+
+test "no place is in two patches, and the channels take a modest share" {
+  [shapes] = trace_panels(rectangle("a", 160, 160, 40), each(0..3)) else panic("one panel")
+  var rng = random.new(1), in_channels = 0
+  for _ in 0..1000 {
+    here = patches_at(shapes, 160.0 * rng.float(), 160.0 * rng.float())
+    expect here.size <= 1
+    if here.is_empty() { in_channels += 1 }
+  }
+
+  expect 100 < in_channels < 300
+}
+
+// Any marks at all make islands, holes and rims of one patch, which a real coat seldom has.
+test "each vertex is inside just the patch that owns it" (seed: Int, has_plain_rim: Bool) {
+  piece = Cloth(reader.read_pattern(rectangle("a", 20, 20, 100)), 1000).pieces[0]
+  var rng = random.new(seed)
+  spot_marks = List.filled_by(piece.spots.size, vertex => {
+    if has_plain_rim and vertex < piece.mesh.rim_sides.size {
+      return Mark { patch: 0, lead: 9, margin: 1 }
+    }
+
+    Mark { patch: rng.below(2), lead: 2 * rng.below(5), margin: 1 }
+  })
+
+  shapes = Tracer { mesh: piece.mesh, marks: spot_marks }.shapes()
+  for vertex, place in piece.mesh.places {
+    inside = place.mix(vec2(9.1, 9.3), hair)
+    expected: List<Int> = if spot_marks[vertex].owner() is some(patch) { [patch] } else { [] }
+    expect patches_at(shapes, inside.x, inside.y) == expected
+  }
+}
