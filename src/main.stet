@@ -1,22 +1,60 @@
-// giraffe PATTERN
+// giraffe PATTERN FOLDER [--seed N] [--max-patches N]
 import cli
 import io
 import system
+import ./cloth { Cloth }
+import ./coat { Coat }
+import ./mesh { TooManyVertices }
 import ./outline { mm_text }
-import ./pattern { Misfits, Seam }
+import ./pattern { Misfits, Pattern, Seam }
+import ./picture
 import ./reader
+import ./tracing { Tracer }
+
+// About how many of the mesh's vertices go to each patch.
+const vertices_per_patch = 1000
+
+type PatchLimit = Int where 1 <= it <= 1_000_000
 
 // Draws a giraffe's coat over flat fabric panels, with patches that continue across the seams.
 data Options {
-  pattern: cli.File,  // the panels, their seams and their patch sizes
+  pattern: cli.File,                 // the panels, their seams and their patch sizes
+  folder: cli.File,                  // where to save an SVG picture of each panel
+  seed: Int = 1,                     // another number gives another coat
+  max_patches: PatchLimit = 10_000,  // give up on a coat with more than about N patches
 }
 
-Options is cli.Cli { pattern as "PATTERN" }
+Options is cli.Cli { pattern as "PATTERN", folder as "FOLDER" }
+
+data WouldOverwritePattern { panel: Text }
+
+fn picture_path(folder: Path, panel_name: Str) -> Path { "{folder}/{panel_name}.svg" }
+
+fn save_coat(options: Options, puppet: Pattern) {
+  folder = options.folder.path()
+  for panel in puppet.panels {
+    if io.is_same_file(options.pattern.path(), picture_path(folder, panel.name)) {
+      fail WouldOverwritePattern { panel: panel.name }
+    }
+  }
+
+  sewn = Cloth(puppet, options.max_patches * vertices_per_patch)
+  grown = Coat(puppet.panels, sewn, options.seed)
+  io.make_folders(folder)
+  for index, panel in puppet.panels {
+    shapes = Tracer(sewn.pieces[index], grown).shapes()
+    io.save(picture_path(folder, panel.name), picture.draw(panel, shapes, grown.colors))
+    Console.print("{panel.name}.svg: {shapes.size.with_noun("patch", "patches")}")
+  }
+}
 
 fn run(options: Options) {
-  for panel in reader.read_pattern(io.read_text(options.pattern.path())).panels {
-    Console.print(panel.name)
-  }
+  // A pattern that's refused leaves the disk as it was.
+  claim before io.save(_, _, _) { reader.read_pattern returned _ }
+  claim before io.make_folders(_, _) { reader.read_pattern returned _ }
+  claim never uses files except [io.read_text, io.is_same_file, io.make_folders, io.save]
+
+  save_coat(options, reader.read_pattern(io.read_text(options.pattern.path())))
 }
 
 // Prints the message on standard error, with any control characters escaped, and returns the code.
@@ -39,6 +77,11 @@ fn main() -> u8 {
         for seam in refusal.seams { _ = report(1, describe_misfit(seam)) }
         1
       }
+      TooManyVertices(_) => {
+        problem = "the coat would have more than about {options.max_patches} patches"
+        report(1, "{problem}: check that patch sizes are in millimeters, or raise --max-patches")
+      }
+      WouldOverwritePattern(clash) => report(2, "{clash.panel}.svg would overwrite the pattern")
       io.Error(error) => report(2, "{error}")
     }
   }

@@ -1,5 +1,6 @@
 // These tests run the real main on a simulated machine.
-import server/scenarios { CommandResult, run_command }
+import server/scenarios { CommandResult, read_file, run_command, write_file }
+import ./samples { rectangle }
 
 const ear = "panel ear patches 30\nedge base 0,0 80,0\nedge rim 80,0 40,120 0,0\n"
 
@@ -8,20 +9,53 @@ fn with_pattern(text: Str, scene: fn()) {
   scenarios.run(main, autostart: false, files: [("in", text)], scene)
 }
 
-test "a pattern's panels are listed" with scenarios {
+test "each panel gets a picture at its true size" with scenarios {
+  with_pattern(rectangle("a", 30, 20, 900) + "panel b mirrors a", () => {
+    expect run_command("in out") == CommandResult { stdout: "a.svg: 1 patch\nb.svg: 1 patch\n" }
+    a = read_file("out/a.svg") else panic("a picture")
+    expect a.contains(`width="50mm" height="40mm" viewBox="-10 -10 50 40"`)
+    expect a.contains(`d="M0,0 30,0 30,20 0,20Z"`)
+    expect read_file("out/b.svg")?.contains(`d="M0,0 0,20 -30,20 -30,0Z"`) == true
+  })
+}
+
+test "a seed gives the same coat again, and another seed gives another" with scenarios {
+  with_pattern(rectangle("a", 60, 60, 40), () => {
+    for arguments in ["in first --seed 7", "in again --seed 7", "in other --seed -7"] {
+      expect run_command(arguments).exit_code == 0
+    }
+
+    expect read_file("first/a.svg") == read_file("again/a.svg")
+    expect read_file("first/a.svg") != read_file("other/a.svg")
+  })
+}
+
+test "a patch size in the wrong unit is refused before it fills the memory" with scenarios {
   with_pattern(ear, () => {
-    expect run_command("in") == CommandResult { stdout: "ear\n" }
+    stderr = "giraffe: the coat would have more than about 2 patches: "
+      + "check that patch sizes are in millimeters, or raise --max-patches\n"
+    expect run_command("in out --max-patches 2") == CommandResult { exit_code: 1, stderr }
+    expect read_file("out/ear.svg") is none
+  })
+}
+
+test "a picture never replaces the pattern" with scenarios {
+  with_pattern("", () => {
+    write_file("out/ear.svg", ear)
+    expect run_command("out/ear.svg out")
+      == CommandResult { exit_code: 2, stderr: "giraffe: ear.svg would overwrite the pattern\n" }
+    expect read_file("out/ear.svg") == ear
   })
 }
 
 test "a mistake in the pattern exits with 1, and a missing file with 2" with scenarios {
   with_pattern("{ear}sleeve", () => {
-    expect run_command("in") == CommandResult {
+    expect run_command("in out") == CommandResult {
       exit_code: 1,
       stderr: "giraffe: line 4: a line can't start with 'sleeve'\n",
     }
 
-    expect run_command("x")
+    expect run_command("x out")
       == CommandResult { exit_code: 2, stderr: "giraffe: \"x\": no such file or folder\n" }
   })
 }
@@ -48,6 +82,7 @@ test "every seam that doesn't fit is refused by name" with scenarios {
 
     """
   with_pattern(text, () => {
-    expect run_command("in") == CommandResult { exit_code: 1, stderr }
+    expect run_command("in out") == CommandResult { exit_code: 1, stderr }
+    expect read_file("out/a.svg") is none
   })
 }

@@ -19,11 +19,11 @@ expect_text() {
 }
 
 printf 'panel ear patches 30\nedge rim 0,0 80,0 40,120 0,0\n' > in
-printf 'ear\n' > expected
-expect_exit 0 "$PROGRAM" in
-diff expected out
+expect_exit 0 "$PROGRAM" in pictures
+expect_text out ear.svg
+expect_text pictures/ear.svg patch-1
 
-expect_exit 2 "$PROGRAM" missing
+expect_exit 2 "$PROGRAM" missing pictures
 expect_text err 'no such file or folder'
 
 expect_exit 0 "$PROGRAM" --help
