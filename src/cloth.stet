@@ -3,8 +3,7 @@
 // worked out for a spot holds on both sides of a seam.
 import graph
 import ./mesh { Mesh, RimPoint }
-import ./panel { Panel }
-import ./pattern { Pattern, Seam, Side }
+import ./pattern { Pattern, Seam }
 import ./stitches { Stitch, Track }
 
 // A panel's mesh, and the spot for each of its vertices.
@@ -15,11 +14,10 @@ pub type Cloth { pub readonly pieces: List<Piece>, pub readonly spot_count: Int 
 
 // Both panels' edges run clockwise, so with the printed sides out they pass each other in opposite
 // directions.
-fn sew_seam(panels: [Panel], seam: Seam, max_stitches: Int) -> List<Stitch> {
-  (first, second) = (panels[seam.first.panel], panels[seam.second.panel])
+fn sew_seam(pattern: Pattern, seam: Seam, max_stitches: Int) -> List<Stitch> {
   stitches.sew(
-    Track(first, first.edges[seam.first.edge].points),
-    Track(second, second.edges[seam.second.edge].points.reversed()),
+    Track(pattern.panels[seam.first.panel], pattern.edge(seam.first).points),
+    Track(pattern.panels[seam.second.panel], pattern.edge(seam.second).points.reversed()),
     max_stitches,
   )
 }
@@ -29,7 +27,7 @@ fn sew_seam(panels: [Panel], seam: Seam, max_stitches: Int) -> List<Stitch> {
 fn stitch_edges(pattern: Pattern, max_stitches: Int) -> Map<(Int, Int), List<Stitch>> {
   var by_edge = Map<(Int, Int), List<Stitch>>(), room = max_stitches
   for seam in pattern.seams {
-    sewn = sew_seam(pattern.panels, seam, room)
+    sewn = sew_seam(pattern, seam, room)
     room -= sewn.size
     by_edge[(seam.second.panel, seam.second.edge)] = sewn.reversed().map(stitch => stitch.flipped())
     by_edge[(seam.first.panel, seam.first.edge)] = sewn

@@ -30,6 +30,14 @@ data WouldOverwritePattern { panel: Text }
 
 fn picture_path(folder: Path, panel_name: Str) -> Path { "{folder}/{panel_name}.svg" }
 
+// Says which ends meet. A panel that should have been mirrored gets joined head to foot, and this
+// is where its maker can see that.
+fn describe_join(puppet: Pattern, seam: Seam) -> Text {
+  (first, second) = (puppet.edge(seam.first), puppet.edge(seam.second))
+  "seam {seam.name}: {seam.first.name} at {first.start().written()} "
+    + "meets {seam.second.name} at {second.end().written()}"
+}
+
 fn save_coat(options: Options, puppet: Pattern) {
   folder = options.folder.path()
   for panel in puppet.panels {
@@ -46,6 +54,8 @@ fn save_coat(options: Options, puppet: Pattern) {
     io.save(picture_path(folder, panel.name), picture.draw(panel, shapes, grown.colors))
     Console.print("{panel.name}.svg: {shapes.size.with_noun("patch", "patches")}")
   }
+
+  for seam in puppet.seams { Console.print(describe_join(puppet, seam)) }
 }
 
 fn run(options: Options) {

@@ -19,6 +19,16 @@ test "each panel gets a picture at its true size" with scenarios {
   })
 }
 
+test "the output says which ends of each seam meet" with scenarios {
+  panels = rectangle("a", 3, 2, 9000) + rectangle("b", 3, 2, 9000) + "panel c mirrors a\n"
+  with_pattern("{panels}seam twisted a.left b.left\nseam level a.right c.right", () => {
+    expect run_command("in out").stdout.lines()[3..] == [
+      "seam twisted: a.left at 0,2 meets b.left at 0,0",
+      "seam level: a.right at 3,0 meets c.right at -3,0",
+    ]
+  })
+}
+
 test "a seed gives the same coat again, and another seed gives another" with scenarios {
   with_pattern(rectangle("a", 60, 60, 40), () => {
     for arguments in ["in first --seed 7", "in again --seed 7", "in other --seed -7"] {

@@ -20,6 +20,9 @@ pub fn Point.place(self) -> Place { vectors.vec2(to_mm(@x), to_mm(@y)) }
 // Writes a length in millimeters, with only the decimals that it needs.
 pub fn mm_text(micrometers: Int) -> Text { "{to_mm(micrometers)}" }
 
+// Writes a point as a pattern file does.
+pub fn Point.written(self) -> Text { "{mm_text(@x)},{mm_text(@y)}" }
+
 // Twice the area of the triangle. It's positive if the corners run clockwise on the page, where y
 // points down, and zero if they're in line.
 pub fn turn(a: Point, b: Point, c: Point) -> Int {

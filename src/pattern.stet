@@ -1,5 +1,5 @@
 // A whole puppet: its panels, and the seams that join them.
-import ./panel { Length, Panel }
+import ./panel { Edge, Length, Panel }
 
 // One of the two edges in a seam. `name` is written PANEL.EDGE, and `panel` and `edge` are indexes.
 pub data Side { name: Text, panel: Size, edge: Size, length: Size }
@@ -33,3 +33,5 @@ pub fn Pattern.new(panels: [Panel], seams: [Seam]) -> Pattern {
   if not misfits.is_empty() { fail Misfits { seams: misfits } }
   Pattern { panels, seams }
 }
+
+pub fn Pattern.edge(self, side: Side) -> read Edge { @panels[side.panel].edges[side.edge] }

@@ -1,5 +1,5 @@
 // Reads a pattern file, whose format README.md describes.
-import ./outline { Coordinate, Point, mm_text }
+import ./outline { Coordinate, Point }
 import ./panel { Area, Edge, Flaw, Length, Panel, PatchSize }
 import ./pattern { Pattern, Seam, Side }
 
@@ -67,7 +67,7 @@ fn describe(flaw: Flaw) -> Text {
     :no_area => "its edges don't enclose anything"
     :gap(from, to) => "edge {to} doesn't start where edge {from} ends"
     :tangle(near) => {
-      "its outline crosses or touches itself, on a line from {mm_text(near.x)},{mm_text(near.y)}"
+      "its outline crosses or touches itself, on a line from {near.written()}"
     }
   }
 }
