@@ -9,7 +9,12 @@ import ./panel { Panel }
 // patch and its share of the channels cover about a square of the patch size.
 const center_spacing = 830_000
 
-const channel_width = 75_000
+const channel_width = 0.09
+
+// How much the speed of growth varies, which bends the borders, and how much the channels' width
+// does, which makes them ragged. Both are shares of the usual amount.
+const waviness = 0.3
+const raggedness = 0.22
 
 pub data Color { red: u8, green: u8, blue: u8 }
 
@@ -40,7 +45,10 @@ fn to_distance(patches: F64) -> Distance {
 
 pub fn Coat.new(panels: [Panel], sewn: Cloth, seed: Int) -> Coat {
   var rng = random.new(seed)
-  ground = Ground(panels, sewn)
+  var ground = Ground(panels, sewn)
+  ground.stretch(ground.noise(16, edit rng).map(bump => 1.0 + waviness * bump))
+  widths = ground.noise(5, edit rng).map(bump => channel_width * (1.0 + raggedness * bump))
+
   var candidates = List.filled_by(sewn.spot_count, spot => spot)
   rng.shuffle(edit candidates)
 
@@ -58,6 +66,9 @@ pub fn Coat.new(panels: [Panel], sewn: Cloth, seed: Int) -> Coat {
     colors.push(random_color(edit rng))
   }
 
-  spot_marks = races.map(race => race.mark(channel_width) else panic("every spot was a candidate"))
+  spot_marks = List.filled_by(races.size, spot => {
+    races[spot].mark(to_distance(widths[spot])) else panic("every spot was a candidate")
+  })
+
   Coat { marks: spot_marks, colors }
 }

@@ -3,6 +3,7 @@
 // Distances here are in patches: 1 is the patch size that's wanted at that place. So a patch grows
 // slowly where patches are small, and the same numbers suit every part of the puppet.
 import arrays
+import random
 import ./cloth { Cloth }
 import ./panel { Panel }
 
@@ -44,6 +45,36 @@ pub fn Ground.new(panels: [Panel], sewn: Cloth) -> Ground {
 }
 
 pub fn Ground.spot_count(self) -> Int { @offsets.size - 1 }
+
+// Returns a number for each spot, from -1 to 1, that changes smoothly over the cloth and its seams.
+// More rounds of smoothing give wider bumps. The mesh is finer where patches are smaller, so the
+// bumps keep in proportion to the patches.
+pub fn Ground.noise(self, rounds: Int, edit rng: random.Rng) -> List<F64> {
+  var values = List.filled_by(@spot_count(), _ => rng.normal())
+  for _ in 0..rounds {
+    var sums = List.filled(values.size, 0.0)
+    for Triangle { spots, .. } in @triangles {
+      sum = values[spots[0]] + values[spots[1]] + values[spots[2]]
+      for spot in spots { sums[spot] += sum }
+    }
+
+    for spot, edit value in values {
+      value = sums[spot] / F64(3 * (@offsets[spot + 1] - @offsets[spot]))
+    }
+  }
+
+  // Smoothing shrinks the values by about the square root of the rounds, and this undoes that.
+  gain = 2.0 * F64(rounds).sqrt()
+  values.map(value => (value * gain).tanh())
+}
+
+// Makes the cloth slower or quicker to cross, by a positive factor for each spot.
+pub fn Ground.stretch(edit self, factors: [F64]) {
+  for edit triangle in @triangles {
+    factor = triangle.spots.sum(spot => factors[spot]) / 3.0
+    for edit length in triangle.lengths { length *= factor }
+  }
+}
 
 // How far a patch has grown at corner C of a triangle, if its front is straight, and reached A and
 // B at these distances. It's none if such a front wouldn't come to C through the side AB.

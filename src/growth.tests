@@ -73,3 +73,14 @@ test "a patch stays within its reach, and off a panel that isn't sewn on" {
   expect samples.all(sample => sample.panel == 0 and sample.distance <= 1.0)
   expect samples.any(sample => sample.distance > 0.99)
 }
+
+test "noise varies over the cloth, but little between neighbors, even across a seam" {
+  found = reader.read_pattern("{rectangle("a", 60, 60, 50)}seam s a.left a.right")
+  ground = Ground(found.panels, Cloth(found, 100_000))
+  var rng = random.new(each(0..3))
+  values = ground.noise(16, edit rng)
+  expect values.all(value => -1.0 <= value <= 1.0)
+  expect values.any(value => value > 0.5) and values.any(value => value < -0.5)
+  steps = ground.triangles.map(each => (values[each.spots[0]] - values[each.spots[1]]).abs())
+  expect steps.sum() / F64(steps.size) < 0.15
+}
