@@ -50,9 +50,9 @@ fn save_coat(options: Options, puppet: Pattern) {
   grown = Coat(puppet.panels, sewn, options.seed)
   io.make_folders(folder)
   for index, panel in puppet.panels {
-    shapes = Tracer(sewn.pieces[index], grown).shapes()
-    io.save(picture_path(folder, panel.name), picture.draw(panel, shapes, grown.colors))
-    Console.print("{panel.name}.svg: {shapes.size.with_noun("patch", "patches")}")
+    drawn = picture.draw(puppet, index, Tracer(sewn.pieces[index], grown), grown.colors)
+    io.save(picture_path(folder, panel.name), drawn.svg)
+    Console.print("{panel.name}.svg: {drawn.patch_count.with_noun("patch", "patches")}")
   }
 
   for seam in puppet.seams { Console.print(describe_join(puppet, seam)) }

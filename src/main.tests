@@ -13,9 +13,18 @@ test "each panel gets a picture at its true size" with scenarios {
   with_pattern(rectangle("a", 30, 20, 900) + "panel b mirrors a", () => {
     expect run_command("in out") == CommandResult { stdout: "a.svg: 1 patch\nb.svg: 1 patch\n" }
     a = read_file("out/a.svg") else panic("a picture")
-    expect a.contains(`width="50mm" height="40mm" viewBox="-10 -10 50 40"`)
+    expect a.contains(`width="80mm" height="70mm" viewBox="-25 -25 80 70"`)
     expect a.contains(`d="M0,0 30,0 30,20 0,20Z"`)
     expect read_file("out/b.svg")?.contains(`d="M0,0 0,20 -30,20 -30,0Z"`) == true
+  })
+}
+
+test "a patch carries on through the seam allowance, and around its corners" with scenarios {
+  with_pattern(rectangle("a", 30, 20, 900) + "allowance 8", () => {
+    expect run_command("in out").exit_code == 0
+    a = read_file("out/a.svg") else panic("a picture")
+    expect a.contains(`viewBox="-18 -18 66 56"`) and a.contains(`stroke-width="16"`)
+    expect a.contains("M30,0 0,0 0,-8 30,-8A8,8 0 0 1 38,0ZM30,20 30,0 38,0 38,20A8,8 0 0 1 30,28Z")
   })
 }
 

@@ -13,14 +13,19 @@ spec fn can_be_sewn(seam: Seam) -> Bool {
 
 pub fn Seam.difference(self) -> Int { (@first.length - @second.length).abs() }
 
-pub type Pattern { pub readonly panels: List<Panel>, pub readonly seams: List<Seam> }
+pub type Pattern {
+  pub readonly panels: List<Panel>,
+  pub readonly seams: List<Seam>,
+  // The width of the fabric that's left outside each outline, for the seams.
+  pub readonly allowance: Length,
+}
   // Nobody gets a coat for a puppet with an edge that's too long to ease onto its partner.
   claim every seam in @seams { can_be_sewn(seam) }
 
 // The seams whose edges differ in length by more than their ease.
 pub data Misfits { seams: List<Seam> }
 
-pub fn Pattern.new(panels: [Panel], seams: [Seam]) -> Pattern {
+pub fn Pattern.new(panels: [Panel], seams: [Seam], allowance: Length) -> Pattern {
   claim fails == any seam in seams { not can_be_sewn(seam) }
   claim if succeeds { result.seams == seams }
 
@@ -31,7 +36,7 @@ pub fn Pattern.new(panels: [Panel], seams: [Seam]) -> Pattern {
 
   misfits = seams.filter(seam => seam.difference() > seam.ease)
   if not misfits.is_empty() { fail Misfits { seams: misfits } }
-  Pattern { panels, seams }
+  Pattern { panels, seams, allowance }
 }
 
 pub fn Pattern.edge(self, side: Side) -> read Edge { @panels[side.panel].edges[side.edge] }

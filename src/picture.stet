@@ -2,44 +2,83 @@
 // millimeters.
 import markup
 import ./coat { Color, channel_color }
-import ./outline { Place }
-import ./panel { Panel }
-import ./tracing { Shape }
+import ./outline { Place, to_mm }
+import ./pattern { Pattern }
+import ./tracing { Shape, Stretch, Tracer }
 
 // The blank space around a panel, in millimeters.
 const page_margin = 10.0
 
+const ink = Color { red: 0x20, green: 0x20, blue: 0x20 }
+const line_width = 0.5
+
 // A hundredth of a millimeter is finer than any printer's dots.
 fn number(mm: F64) -> Text { "{mm.round_to(2)}" }
 
-fn polyline(places: [Place]) -> Text {
-  "M" + places.map(place => "{number(place.x)},{number(place.y)}").join(" ")
-}
+fn pair(place: Place) -> Text { "{number(place.x)},{number(place.y)}" }
 
-fn polygon(places: [Place]) -> Text { polyline(places) + "Z" }
+fn polygon(places: [Place]) -> Text { "M{places.map(pair).join(" ")}Z" }
 
 fn draw_shape(shape: Shape, color: Color) -> Html {
   path = shape.loops.map(polygon).join("")
   "<path id=\"patch-{shape.patch + 1}\" fill=\"{color.hex()}\" d=\"{path}\"/>\n"
 }
 
-pub fn draw(panel: Panel, shapes: [Shape], colors: [Color]) -> Text {
+// The part of the seam allowance that's straight out from a stretch, and around its corner.
+fn strip(stretch: Stretch, allowance: F64) -> Text {
+  Stretch { from, to, outward, next_outward } = stretch
+  out = outward.scale(allowance)
+  var path = "M{pair(to)} {pair(from)} {pair(from + out)} {pair(to + out)}"
+  if next_outward is some(next) {
+    path.add("A{number(allowance)},{number(allowance)} 0 0 1 {pair(to + next.scale(allowance))}")
+  }
+
+  path + "Z"
+}
+
+// Carries the coat on past the outline, so that stitches which stray show no bare fabric. A dark
+// line around it shows where to cut.
+fn draw_allowance(outline_path: Str, allowance: F64, tracer: Tracer, colors: [Color]) -> Html {
+  strips = tracer.stretches().map((patch, stretches) => {
+    path = stretches.map(stretch => strip(stretch, allowance)).join("")
+    element: Html = "<path fill=\"{colors[patch].hex()}\" d=\"{path}\"/>\n"
+    element
+  })
+
+  """
+    <g id="allowance" fill="none" stroke-linejoin="round">
+    <path stroke="{ink.hex()}" stroke-width="{number(2.0 * (allowance + line_width))}" d="{outline_path}"/>
+    <path stroke="{channel_color.hex()}" stroke-width="{number(2.0 * allowance)}" d="{outline_path}"/>
+    {strips}</g>
+    """
+}
+
+pub data Picture { svg: Text, patch_count: Size }
+
+pub fn draw(puppet: Pattern, panel_index: Int, tracer: Tracer, colors: [Color]) -> Picture {
+  panel = puppet.panels[panel_index]
+  allowance = to_mm(puppet.allowance)
   corners = panel.corners().map(corner => corner.place())
   var low = corners[0], high = corners[0]
   for corner in corners { (low, high) = (low.min(corner), high.max(corner)) }
-  (left, top) = ((low.x - page_margin).floor(), (low.y - page_margin).floor())
-  width = number((high.x + page_margin).ceil() - left)
-  height = number((high.y + page_margin).ceil() - top)
+  margin = allowance + page_margin
+  (left, top) = ((low.x - margin).floor(), (low.y - margin).floor())
+  width = number((high.x + margin).ceil() - left)
+  height = number((high.y + margin).ceil() - top)
 
-  patches = shapes.map(shape => draw_shape(shape, colors[shape.patch]))
+  // The panel is drawn over its allowance, which would otherwise reach into it across a narrow
+  // dart. It's filled with the channels' color, so all that no patch covers is channel.
+  outline_path = polygon(corners)
+  patches = tracer.shapes().map(shape => draw_shape(shape, colors[shape.patch]))
   picture: Html = """
     <svg xmlns="http://www.w3.org/2000/svg" width="{width}mm" height="{height}mm" viewBox="{number(left)} {number(top)} {width} {height}">
     <title>{panel.name}</title>
-    <path id="panel" fill="{channel_color.hex()}" d="{polygon(corners)}"/>
+    {draw_allowance(outline_path, allowance, tracer, colors)}
+    <path id="panel" fill="{channel_color.hex()}" d="{outline_path}"/>
     <g fill-rule="evenodd">
     {patches}</g>
     </svg>
 
     """
-  picture.xml()
+  Picture { svg: picture.xml(), patch_count: patches.size }
 }

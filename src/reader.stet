@@ -4,6 +4,7 @@ import ./panel { Area, Edge, Flaw, Length, Panel, PatchSize }
 import ./pattern { Pattern, Seam, Side }
 
 const default_ease = 3 * outline.micrometers_per_mm
+const default_allowance = 15 * outline.micrometers_per_mm
 
 // What's wrong with a pattern file, in words for its maker.
 pub data Mistake { line: Int, message: Text }
@@ -181,7 +182,8 @@ fn split_into_blocks(text: Str) -> List<Block> {
 }
 
 pub fn read_pattern(text: Str) -> Pattern {
-  var panels = List<Panel>(), seam_lines = List<Statement>(), ease: Length? = none
+  var panels = List<Panel>(), seam_lines = List<Statement>()
+  var ease: Length? = none, allowance: Length? = none
   for Block { heading, parts } in split_into_blocks(text) {
     match heading.words[0] {
       "panel" => {
@@ -196,6 +198,7 @@ pub fn read_pattern(text: Str) -> Pattern {
       }
       "seam" => seam_lines.push(heading)
       "ease" => ease = heading.setting(ease)
+      "allowance" => allowance = heading.setting(allowance)
       else => fail heading.mistake("a line can't start with '{heading.words[0]}'")
     }
   }
@@ -204,5 +207,9 @@ pub fn read_pattern(text: Str) -> Pattern {
     fail Mistake { line: 1, message: "the pattern has no panels" }
   }
 
-  Pattern(panels, read_seams(seam_lines, panels, ease else default_ease))
+  Pattern(
+    panels,
+    read_seams(seam_lines, panels, ease else default_ease),
+    allowance else default_allowance,
+  )
 }

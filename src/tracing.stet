@@ -79,3 +79,54 @@ pub fn Tracer.shapes(self) -> List<Shape> {
 
   loops.keys().sorted().map(patch => Shape { patch, loops: loops[patch] })
 }
+
+// A straight part of the rim that one patch covers, running clockwise. `outward` has a length of 1.
+pub data Stretch {
+  from: Place,
+  to: Place,
+  outward: Place,
+  // If the patch carries on around a corner that juts out at `to`, the way out after that corner.
+  next_outward: Place? = none,
+}
+
+// Two sides of the rim whose directions differ by less than this many radians are in line.
+const least_bend = 1e-6
+
+fn Tracer.outward(self, side: Int) -> Place {
+  (@mesh.places[@mesh.starts[side]] - @mesh.places[@mesh.end(side)]).perpendicular()
+    .normalize_or_zero()
+}
+
+fn extend_rim(edit stretches: List<Stretch>, added: Stretch) {
+  if edit stretches.last() is some(last)
+      and last.to == added.from
+      and (last.outward - added.outward).length() < least_bend {
+    last = Stretch { ..added, from: last.from }
+  } else {
+    stretches.push(added)
+  }
+}
+
+// Lists the parts of the rim that each patch covers.
+pub fn Tracer.stretches(self) -> Map<Int, List<Stretch>> {
+  var by_patch = Map<Int, List<Stretch>>()
+  for start, side in @mesh.rim_sides {
+    end = @mesh.end(side)
+    whole = Stretch { from: @mesh.places[start], to: @mesh.places[end], outward: @outward(side) }
+    if @marks[start].owner() is some(patch) and not @ends_in(side, patch) {
+      extend_rim(edit by_patch.get_or_insert(patch, []), Stretch {
+        ..whole,
+        to: @crossing(side, patch),
+      })
+    }
+
+    patch = @marks[end].owner() else continue
+    var stretch = copy whole
+    if not @starts_in(side, patch) { stretch.from = @crossing(side, patch) }
+    next_outward = @outward(@mesh.rim_sides[end])
+    if whole.outward.cross(next_outward) > least_bend { stretch.next_outward = next_outward }
+    extend_rim(edit by_patch.get_or_insert(patch, []), stretch)
+  }
+
+  by_patch
+}

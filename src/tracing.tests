@@ -87,3 +87,19 @@ test "each vertex is inside just the patch that owns it" (seed: Int, has_plain_r
     expect patches_at(shapes, inside.x, inside.y) == expected
   }
 }
+
+test "the rim's stretches have the patch that's just inside them" {
+  found = reader.read_pattern(rectangle("a", 100, 30, 30))
+  sewn = Cloth(found, 100_000)
+  tracer = Tracer(sewn.pieces[0], Coat(found.panels, sewn, each(0..3)))
+  (shapes, stretches) = (tracer.shapes(), tracer.stretches())
+  for step in 0..200 {
+    x = (F64(step) + 0.37) / 2.0
+    along_top = stretches.filter_map((patch, parts) => {
+      is_here = parts.any(part => part.outward == vec2(0.0, -1.0) and part.from.x < x < part.to.x)
+      if is_here { patch } else { none }
+    })
+
+    expect along_top == patches_at(shapes, x, hair)
+  }
+}
