@@ -1,5 +1,6 @@
 // Scatters patch centers over the sewn cloth, grows them, and gives each patch its color.
 import random
+import splitmix
 import ./cloth { Cloth }
 import ./growth { Ground, Grower }
 import ./marks { Distance, Mark, Race, one_patch }
@@ -36,8 +37,15 @@ fn random_color(edit rng: random.Rng) -> Color {
   }
 }
 
-// There's a mark for each spot of the cloth, and a color for each patch.
-pub data Coat { marks: List<Mark>, colors: List<Color> }
+// There's a mark for each spot of the cloth, and a color for each patch. `code` tells this coat
+// from others, since panels only match if they're from the same one.
+pub data Coat { marks: List<Mark>, colors: List<Color>, code: Text }
+
+fn code_for(spot_marks: [Mark]) -> Text {
+  var hash: u64 = 0
+  for mark in spot_marks { hash = splitmix.mix(hash +% u64(mark.lead + mark.margin)) }
+  (hash >> 40).hex(6)
+}
 
 fn to_distance(patches: F64) -> Distance {
   Distance((patches * F64(one_patch)).to_int() else panic("a distance is within the reach"))
@@ -70,5 +78,5 @@ pub fn Coat.new(panels: [Panel], sewn: Cloth, seed: Int) -> Coat {
     races[spot].mark(to_distance(widths[spot])) else panic("every spot was a candidate")
   })
 
-  Coat { marks: spot_marks, colors }
+  Coat { marks: spot_marks, colors, code: code_for(spot_marks) }
 }

@@ -9,7 +9,6 @@ import ./outline { mm_text }
 import ./pattern { Misfits, Pattern, Seam }
 import ./picture
 import ./reader
-import ./tracing { Tracer }
 
 // About how many of the mesh's vertices go to each patch.
 const vertices_per_patch = 1000
@@ -49,8 +48,9 @@ fn save_coat(options: Options, puppet: Pattern) {
   sewn = Cloth(puppet, options.max_patches * vertices_per_patch)
   grown = Coat(puppet.panels, sewn, options.seed)
   io.make_folders(folder)
+  Console.print("coat {grown.code}: {grown.colors.size.with_noun("patch", "patches")}")
   for index, panel in puppet.panels {
-    drawn = picture.draw(puppet, index, Tracer(sewn.pieces[index], grown), grown.colors)
+    drawn = picture.draw(puppet, index, sewn.pieces[index], grown)
     io.save(picture_path(folder, panel.name), drawn.svg)
     Console.print("{panel.name}.svg: {drawn.patch_count.with_noun("patch", "patches")}")
   }

@@ -11,10 +11,14 @@ fn with_pattern(text: Str, scene: fn()) {
 
 test "each panel gets a picture at its true size" with scenarios {
   with_pattern(rectangle("a", 30, 20, 900) + "panel b mirrors a", () => {
-    expect run_command("in out") == CommandResult { stdout: "a.svg: 1 patch\nb.svg: 1 patch\n" }
+    outcome = run_command("in out")
+    code = outcome.stdout[5..11]
+    expect outcome
+      == CommandResult { stdout: "coat {code}: 2 patches\na.svg: 1 patch\nb.svg: 1 patch\n" }
     a = read_file("out/a.svg") else panic("a picture")
-    expect a.contains(`width="80mm" height="70mm" viewBox="-25 -25 80 70"`)
+    expect a.contains(`width="120mm" height="98mm" viewBox="-25 -25 120 98"`)
     expect a.contains(`d="M0,0 30,0 30,20 0,20Z"`)
+    expect a.contains(">a, coat {code}<")
     expect read_file("out/b.svg")?.contains(`d="M0,0 0,20 -30,20 -30,0Z"`) == true
   })
 }
@@ -23,15 +27,30 @@ test "a patch carries on through the seam allowance, and around its corners" wit
   with_pattern(rectangle("a", 30, 20, 900) + "allowance 8", () => {
     expect run_command("in out").exit_code == 0
     a = read_file("out/a.svg") else panic("a picture")
-    expect a.contains(`viewBox="-18 -18 66 56"`) and a.contains(`stroke-width="16"`)
+    expect a.contains(`viewBox="-18 -18 120 84"`) and a.contains(`stroke-width="16"`)
     expect a.contains("M30,0 0,0 0,-8 30,-8A8,8 0 0 1 38,0ZM30,20 30,0 38,0 38,20A8,8 0 0 1 30,28Z")
+  })
+}
+
+test "only sewn edges have notches, at their quarters" with scenarios {
+  text = """
+    panel a patches 900
+    edge bent 0,0 30,0 30,10
+    edge open 30,10 0,0
+    panel b mirrors a
+    seam s a.bent b.bent
+    allowance 8
+    """
+  with_pattern(text, () => {
+    expect run_command("in out").exit_code == 0
+    expect read_file("out/a.svg")?.contains(` d="M10,-4 10,-8M20,-4 20,-8M30,-4 30,-8"`) == true
   })
 }
 
 test "the output says which ends of each seam meet" with scenarios {
   panels = rectangle("a", 3, 2, 9000) + rectangle("b", 3, 2, 9000) + "panel c mirrors a\n"
   with_pattern("{panels}seam twisted a.left b.left\nseam level a.right c.right", () => {
-    expect run_command("in out").stdout.lines()[3..] == [
+    expect run_command("in out").stdout.lines()[4..] == [
       "seam twisted: a.left at 0,2 meets b.left at 0,0",
       "seam level: a.right at 3,0 meets c.right at -3,0",
     ]
@@ -40,10 +59,11 @@ test "the output says which ends of each seam meet" with scenarios {
 
 test "a seed gives the same coat again, and another seed gives another" with scenarios {
   with_pattern(rectangle("a", 60, 60, 40), () => {
-    for arguments in ["in first --seed 7", "in again --seed 7", "in other --seed -7"] {
-      expect run_command(arguments).exit_code == 0
-    }
-
+    runs = ["in first --seed 7", "in again --seed 7", "in other --seed -7"].map(
+      each => run_command(each)
+    )
+    expect runs.all(outcome => outcome.exit_code == 0)
+    expect runs[0].stdout[5..11] != runs[2].stdout[5..11]
     expect read_file("first/a.svg") == read_file("again/a.svg")
     expect read_file("first/a.svg") != read_file("other/a.svg")
   })

@@ -12,6 +12,21 @@ pub fn Edge.start(self) -> Point { @points[0] }
 pub fn Edge.end(self) -> Point { @points[@points.size - 1] }
 pub fn Edge.length(self) -> Int { outline.path_length(@points) }
 
+// The place that's this fraction of the way along the edge, and the edge's direction there.
+pub fn Edge.part_way(self, fraction: F64) -> (Place, Place) {
+  var left = fraction * to_mm(@length()), at = 0
+  loop {
+    step = @points[at + 1].place() - @points[at].place()
+    if left <= step.length() or at + 2 == @points.size {
+      direction = step.normalize_or_zero()
+      return (@points[at].place() + direction.scale(left), direction)
+    }
+
+    left -= step.length()
+    at += 1
+  }
+}
+
 // A circle with a patch size of its own, which changes to the size around it over the distance
 // `fade` outside the circle.
 pub data Area { center: Point, radius: Length, fade: Length, patch_size: PatchSize }

@@ -1,7 +1,8 @@
 // Draws one panel as an SVG picture at its true size. The picture's units are the pattern's own
 // millimeters.
 import markup
-import ./coat { Color, channel_color }
+import ./cloth { Piece }
+import ./coat { Coat, Color, channel_color }
 import ./outline { Place, to_mm }
 import ./pattern { Pattern }
 import ./tracing { Shape, Stretch, Tracer }
@@ -11,6 +12,10 @@ const page_margin = 10.0
 
 const ink = Color { red: 0x20, green: 0x20, blue: 0x20 }
 const line_width = 0.5
+
+// The caption's lettering, and the ruler that shows whether a print came out at its true size.
+const font_size = 6.0
+const ruler_length = 100.0
 
 // A hundredth of a millimeter is finer than any printer's dots.
 fn number(mm: F64) -> Text { "{mm.round_to(2)}" }
@@ -53,9 +58,40 @@ fn draw_allowance(outline_path: Str, allowance: F64, tracer: Tracer, colors: [Co
     """
 }
 
+// Marks the quarters of each sewn edge, in the outer half of the allowance. The patches only meet
+// if the ease is spread evenly, which pinning these together does.
+fn draw_notches(puppet: Pattern, panel_index: Int) -> Html {
+  allowance = to_mm(puppet.allowance)
+  var path = ""
+  for seam in puppet.seams {
+    for side in [seam.first, seam.second].filter(each => each.panel == panel_index) {
+      for fraction in [0.25, 0.5, 0.75] {
+        (place, direction) = puppet.edge(side).part_way(fraction)
+        out = direction.perpendicular().scale(-allowance)
+        path.add("M{pair(place + out.scale(0.5))} {pair(place + out)}")
+      }
+    }
+  }
+
+  """
+    <path id="notches" stroke="{ink.hex()}" stroke-width="{number(2.0 * line_width)}" d="{path}"/>
+    """
+}
+
+// Takes up three lines of text, from this place down.
+fn draw_caption(caption: Str, left: F64, top: F64) -> Html {
+  """
+    <g fill="{ink.hex()}" font-family="monospace" font-size="{number(font_size)}">
+    <text x="{number(left)}" y="{number(top + font_size)}">{caption}</text>
+    <rect x="{number(left)}" y="{number(top + 1.5 * font_size)}" width="{number(ruler_length)}" height="1"/>
+    <text x="{number(left)}" y="{number(top + 3.0 * font_size)}">{number(ruler_length)} mm</text>
+    </g>
+    """
+}
+
 pub data Picture { svg: Text, patch_count: Size }
 
-pub fn draw(puppet: Pattern, panel_index: Int, tracer: Tracer, colors: [Color]) -> Picture {
+pub fn draw(puppet: Pattern, panel_index: Int, piece: Piece, grown: Coat) -> Picture {
   panel = puppet.panels[panel_index]
   allowance = to_mm(puppet.allowance)
   corners = panel.corners().map(corner => corner.place())
@@ -63,20 +99,26 @@ pub fn draw(puppet: Pattern, panel_index: Int, tracer: Tracer, colors: [Color]) 
   for corner in corners { (low, high) = (low.min(corner), high.max(corner)) }
   margin = allowance + page_margin
   (left, top) = ((low.x - margin).floor(), (low.y - margin).floor())
-  width = number((high.x + margin).ceil() - left)
-  height = number((high.y + margin).ceil() - top)
+  caption = "{panel.name}, coat {grown.code}"
+  caption_width = max(ruler_length, 0.62 * font_size * F64(caption.size))
+  caption_top = (high.y + margin).ceil()
+  width = number(max(high.x + margin - left, caption_width + 2.0 * page_margin).ceil())
+  height = number(caption_top + 3.0 * font_size + page_margin - top)
 
   // The panel is drawn over its allowance, which would otherwise reach into it across a narrow
   // dart. It's filled with the channels' color, so all that no patch covers is channel.
   outline_path = polygon(corners)
-  patches = tracer.shapes().map(shape => draw_shape(shape, colors[shape.patch]))
+  tracer = Tracer(piece, grown)
+  patches = tracer.shapes().map(shape => draw_shape(shape, grown.colors[shape.patch]))
   picture: Html = """
     <svg xmlns="http://www.w3.org/2000/svg" width="{width}mm" height="{height}mm" viewBox="{number(left)} {number(top)} {width} {height}">
     <title>{panel.name}</title>
-    {draw_allowance(outline_path, allowance, tracer, colors)}
+    {draw_allowance(outline_path, allowance, tracer, grown.colors)}
+    {draw_notches(puppet, panel_index)}
     <path id="panel" fill="{channel_color.hex()}" d="{outline_path}"/>
     <g fill-rule="evenodd">
     {patches}</g>
+    {draw_caption(caption, left + page_margin, caption_top)}
     </svg>
 
     """
