@@ -37,6 +37,8 @@ fn describe_join(puppet: Pattern, seam: Seam) -> Text {
     + "meets {seam.second.name} at {second.end().written()}"
 }
 
+fn count_patches(count: Int) -> Text { count.with_noun("patch", "patches") }
+
 fn save_coat(options: Options, puppet: Pattern) {
   folder = options.folder.path()
   for panel in puppet.panels {
@@ -48,13 +50,15 @@ fn save_coat(options: Options, puppet: Pattern) {
   sewn = Cloth(puppet, options.max_patches * vertices_per_patch)
   grown = Coat(puppet.panels, sewn, options.seed)
   io.make_folders(folder)
-  Console.print("coat {grown.code}: {grown.colors.size.with_noun("patch", "patches")}")
+  var summary: List<Text> = ["coat {grown.code}: {count_patches(grown.colors.size)}"]
   for index, panel in puppet.panels {
     drawn = picture.draw(puppet, index, sewn.pieces[index], grown)
     io.save(picture_path(folder, panel.name), drawn.svg)
-    Console.print("{panel.name}.svg: {drawn.patch_count.with_noun("patch", "patches")}")
+    summary.push("{panel.name}.svg: {count_patches(drawn.patch_count)}")
   }
 
+  // Printing comes last. A closed pipe ends the program, and mustn't leave half of a coat saved.
+  for line in summary { Console.print(line) }
   for seam in puppet.seams { Console.print(describe_join(puppet, seam)) }
 }
 

@@ -1,5 +1,5 @@
 // These tests run the real main on a simulated machine.
-import server/scenarios { CommandResult, read_file, run_command, write_file }
+import server/scenarios { CommandResult, read_file, run_command, start_command, write_file }
 import ./samples { rectangle }
 
 const ear = "panel ear patches 30\nedge base 0,0 80,0\nedge rim 80,0 40,120 0,0\n"
@@ -75,6 +75,15 @@ test "a patch size in the wrong unit is refused before it fills the memory" with
       + "check that patch sizes are in millimeters, or raise --max-patches\n"
     expect run_command("in out --max-patches 2") == CommandResult { exit_code: 1, stderr }
     expect read_file("out/ear.svg") is none
+  })
+}
+
+test "every picture is saved even if nobody reads the output" with scenarios {
+  with_pattern(rectangle("a", 30, 20, 900) + "panel b mirrors a", () => {
+    process = start_command("in out")
+    process.close_output()
+    expect process.wait_for_exit(1m) == 141
+    expect read_file("out/a.svg") is not none and read_file("out/b.svg") is not none
   })
 }
 
