@@ -103,3 +103,40 @@ test "the rim's stretches have the patch that's just inside them" {
     expect along_top == patches_at(shapes, x, hair)
   }
 }
+
+fn Shape.area(self) -> F64 {
+  var twice_area = 0.0
+  for corners in @loops {
+    for at in 2..corners.size {
+      twice_area += (corners[at - 1] - corners[0]).cross(corners[at] - corners[0])
+    }
+  }
+
+  twice_area / 2.0
+}
+
+type Width = Int where 1 <= it <= 60
+type Grain = Int where 25 <= it <= 400
+
+// The edges may be of any lengths, so one can be gathered onto another that's far shorter.
+test "any two panels match along their seam" (sizes: [Width; 4], patches: [Grain; 2], seed: Int) {
+  set_time_limit(120s)
+  first = rectangle("a", sizes[0], sizes[1], patches[0])
+  second = rectangle("b", sizes[2], sizes[3], patches[1])
+  [a, b] =
+    trace_panels("{first}{second}seam s a.bottom b.left ease 60", seed) else panic("two panels")
+  for step in 0..50 {
+    along = (F64(step) + 0.37) / 50.0
+    expect patches_at(a, F64(sizes[0]) * along, F64(sizes[1]) - hair)
+      == patches_at(b, hair, F64(sizes[3]) * (1.0 - along))
+  }
+}
+
+test "a sliver, and a panel two kilometers wide, are mostly covered with patches" {
+  (panel, area) = each(
+    ("patches 100\nedge all 0,0 5000,0 5000,0.001 0,0", 2.5),
+    ("patches 1e6\nedge all -1e6,-1e6 1e6,-1e6 1e6,1e6 -1e6,-1e6", 2e12),
+  )
+  covered = trace_panels("panel a {panel}", 1)[0].sum(shape => shape.area())
+  expect 0.7 * area < covered < area
+}
