@@ -2,7 +2,6 @@
 //
 // Distances here are in patches: 1 is the patch size that's wanted at that place. So a patch grows
 // slowly where patches are small, and the same numbers suit every part of the puppet.
-import arrays
 import random
 import ./cloth { Cloth }
 import ./panel { Panel }
@@ -18,12 +17,12 @@ pub fn Ground.new(panels: [Panel], sewn: Cloth) -> Ground {
   var triangles = List<Triangle>()
   for index, piece in sewn.pieces {
     for first in 0..piece.mesh.starts.size by 3 {
-      vertices = arrays.map([0, 1, 2], at => piece.mesh.starts[first + at])
-      [a, b, c] = arrays.map(vertices, vertex => piece.mesh.places[vertex])
-      patch_size = panels[index].patch_size_at((a + b + c).scale(1.0 / 3.0))
+      [i, j, k] = piece.mesh.starts[first..first + 3] else panic("a triangle has three sides")
+      (a, b, c) = (piece.mesh.places[i], piece.mesh.places[j], piece.mesh.places[k])
+      size = panels[index].patch_size_at((a + b + c).scale(1.0 / 3.0))
       triangles.push(Triangle {
-        spots: arrays.map(vertices, vertex => piece.spots[vertex]),
-        lengths: arrays.map([c - b, a - c, b - a], side => side.length() / patch_size),
+        spots: [piece.spots[i], piece.spots[j], piece.spots[k]],
+        lengths: [(c - b).length() / size, (a - c).length() / size, (b - a).length() / size],
       })
     }
   }

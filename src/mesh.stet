@@ -3,7 +3,6 @@
 //
 // Triangle t has the sides 3t, 3t + 1 and 3t + 2, which run clockwise. Two triangles that meet each
 // have their own side there, and those are each other's twins.
-import arrays
 import ./outline { Place, Point, turn }
 
 // A point on the panel's outline. It's either one of the maker's corners, or lies on the straight
@@ -154,16 +153,16 @@ fn Mesh.flip_thin_triangles(edit self, take suspects: List<Int>) {
     if not @should_flip(side, twin) { continue }
 
     // Both triangles turn one step around the four sides that enclose them.
-    ring = [next_side(side), previous_side(side), next_side(twin), previous_side(twin)]
-    starts = arrays.map(ring, each => @starts[each])
-    twins = arrays.map(ring, each => @twins[each])
+    (a, b, c, d) = (next_side(side), previous_side(side), next_side(twin), previous_side(twin))
+    ring = [a, b, c, d]
+    next_starts = [@starts[b], @starts[c], @starts[d], @starts[a]]
+    next_twins = [@twins[b], @twins[c], @twins[d], @twins[a]]
+    (@starts[side], @starts[twin]) = (@starts[d], @starts[b])
     for at, each in ring {
-      @starts[each] = starts[(at + 1) % 4]
-      @link(each, twins[(at + 1) % 4])
+      @starts[each] = next_starts[at]
+      @link(each, next_twins[at])
     }
 
-    @starts[side] = starts[3]
-    @starts[twin] = starts[1]
     suspects.extend(ring)
   }
 }
