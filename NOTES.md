@@ -12,3 +12,14 @@
 5. Patches come out at the size that was asked for in each area.
 6. A picture has its panel's true shape and size, and the same pattern and seed always give the same pictures, so a spoiled panel can be printed again.
 7. A pattern that's refused writes no pictures.
+
+## Other rules
+- Edges that differ by exactly the ease are accepted. Coordinates and lengths are rounded to 0.001 mm, and no number may be over a kilometer.
+- An edge is in at most one seam. To sew a fold shut, split its edge in two at the fold.
+- A panel is one outline with no holes, which may not cross or touch itself. So a slit needs some width.
+- Names have only the letters a to z in either case, digits, - and _. Two panels' names have to differ by more than case.
+- A mistake in the file is reported by its line, one at a time, and before any seam is refused for its ease.
+- Channels are about a tenth as wide as the patches beside them. A piece of cloth that's smaller than a patch may be all one patch.
+- A coat of more than about 10,000 patches, which takes over a minute and some 3 GB, is refused, since a patch size in the wrong unit would otherwise fill the memory. `--max-patches` raises that.
+- The seed is 1 unless it's given.
+- Each picture is saved whole, and replaces any of the same name, but never the pattern. Other files in the folder are left alone. A run that stops partway may leave pictures of two coats, which their codes tell apart.
