@@ -1,0 +1,189 @@
+// These tests paint each picture's layers, and look at what ends up on top.
+import math { tau }
+import random
+import vectors { vec2 }
+import ./cloth { Cloth }
+import ./marks
+import ./painter { Dot, Print, blank, distance_to_loop, paint, winding_number }
+import ./reader
+import ./samples { rectangle, slit }
+import ./sketches { random_sketch }
+
+const cream = "#f4e8cf"
+const dark = "#202020"
+
+// What a panel's picture should show. Its corners run clockwise.
+data Model { corners: List<Place>, allowance: F64, shapes: List<Shape>, colors: List<Color> }
+
+fn Model.patches_at(self, place: Place) -> List<Int> {
+  @shapes.filter_map(shape => {
+    turns = shape.loops.sum(corners => winding_number(corners, place))
+    if turns % 2 != 0 { shape.patch } else { none }
+  })
+}
+
+fn inward(along: Place) -> Place { vec2(-along.y, along.x).normalize_or_zero() }
+
+// The places just inside the sewing line that this one is straight out from, within the allowance.
+// There are several where two edges face each other closely.
+fn Model.sources(self, place: Place) -> List<Place> {
+  var sources = List<Place>()
+  for at, corner in @corners {
+    before = corner - @corners[(at - 1).floor_mod(@corners.size)]
+    after = @corners[(at + 1) % @corners.size] - corner
+    offset = place - corner
+    along = offset.dot(after) / after.length_squared()
+    if 0.0 <= along <= 1.0 and -@allowance <= offset.dot(inward(after)) <= 0.0 {
+      sources.push(corner + after.scale(along) + inward(after).scale(1e-7))
+    }
+
+    is_around_corner = before.cross(after) > 0.0 and offset.dot(before) > 0.0 and along < 0.0
+    if is_around_corner and offset.length() <= @allowance {
+      sources.push(corner + (inward(before) + inward(after)).scale(1e-7))
+    }
+  }
+
+  sources
+}
+
+fn Model.is_inside(self, place: Place) -> Bool { winding_number(@corners, place) != 0 }
+
+// What may be at a place, apart from a notch. There's only a choice where allowances overlap.
+fn Model.dots_for(self, place: Place) -> List<Dot> {
+  if @is_inside(place) {
+    return match @patches_at(place) {
+      [] => [Dot { id: "panel", color: cream }]
+      [patch] => [Dot { id: "patch-{patch + 1}", color: @colors[patch].hex() }]
+      else => []
+    }
+  }
+
+  past_allowance = distance_to_loop(@corners, place) - @allowance
+  if past_allowance > 0.5 { return [blank] }
+  if past_allowance > 0.0 { return [Dot { id: "", color: dark }] }
+  patches = @sources(place).flat_map(source => @patches_at(source))
+  if patches.is_empty() { return [Dot { id: "", color: cream }] }
+  patches.map(patch => Dot { id: "", color: @colors[patch].hex() })
+}
+
+// Pictures round to 0.01 mm, which can move the arc around a sharp corner by several times that.
+fn Model.allows(self, dot: Dot, place: Place) -> Bool {
+  if @dots_for(place).has(dot) { return true }
+  blur = if @is_inside(place) { 0.015 } else { 0.1 }
+
+  // Each layer is rounded by itself, which can leave a hair of channel at either side of a strip.
+  distance = distance_to_loop(@corners, place)
+  is_beside_strip =
+    distance < 0.015 or (not @is_inside(place) and -0.015 < @allowance - distance < blur)
+  if dot.color == cream and is_beside_strip { return true }
+
+  angles = List.filled_by(32, step => tau * F64(step) / 32.0)
+  angles.any(angle => @dots_for(place + vec2(angle.cos(), angle.sin()).scale(blur)).has(dot))
+}
+
+// Looks at places from the middle of the panel out to the page beyond its cutting line.
+fn expect_to_show(print: Print, model: Model) {
+  var rng = random.new(1), wrong = List<Text>()
+  for _ in 0..400 {
+    at = rng.below(model.corners.size)
+    (from, to) = (model.corners[at], model.corners[(at + 1) % model.corners.size])
+    depth = match rng.below(5) {
+      0 => rng.float() - 0.5
+      1 => -model.allowance - rng.float()
+      2 => -model.allowance * rng.float()
+      else => 25.0 * rng.float()
+    }
+
+    // A quarter of them are around a corner.
+    angle = tau * rng.float()
+    place = if rng.chance(0.25) {
+      from + vec2(angle.cos(), angle.sin()).scale(depth)
+    } else {
+      from.mix(to, rng.float()) + inward(to - from).scale(depth)
+    }
+
+    if distance_to_loop(model.corners, place) > model.allowance + 9.0
+        and not model.is_inside(place) {
+      continue  // The caption may be there.
+    }
+
+    dots = print.dots_at(place).filter(dot => dot.id != "notches" or model.is_inside(place))
+    dot = dots.last() else blank
+    if not model.allows(dot, place) { wrong.push("{place}: {dot}, not {model.dots_for(place)}") }
+  }
+
+  expect wrong == []
+}
+
+// Draws each panel, and checks it against the coat. The outlines and the allowance are the test's.
+fn expect_true_pictures(text: Str, seed: Int, outlines: [List<Place>], allowance: F64) {
+  puppet = reader.read_pattern(text)
+  sewn = Cloth(puppet, 100_000)
+  grown = Coat(puppet.panels, sewn, seed)
+  for index, corners in outlines {
+    shapes = Tracer(sewn.pieces[index], grown).shapes()
+    print = paint(draw(puppet, index, sewn.pieces[index], grown).svg)
+    expect_to_show(print, Model { corners, allowance, shapes, colors: grown.colors })
+  }
+}
+
+test "any panel's picture shows its coat, carried on through the allowance to a cutting line" (
+  seed: Int,
+) {
+  sketch = random_sketch(seed)
+  outlines = sketch.outlines.map(each => copy each.corners)
+  expect_true_pictures(sketch.text, seed, outlines, sketch.allowance)
+}
+
+test "neither the allowance nor a notch reaches into the panel across a narrow dart" {
+  corners = [
+    (49.9, 0.0),
+    (50.0, 90.0),
+    (50.1, 0.0),
+    (100.0, 0.0),
+    (100.0, 100.0),
+    (0.0, 100.0),
+    (0.0, 0.0),
+  ]
+  text = slit + each("", "seam dart slit.down slit.up")
+  expect_true_pictures(text, 1, [corners.map(((x, y)) => vec2(x, y))], 15.0)
+
+  // This is where a notch of the dart's other side would be.
+  expect print_of(text).dot_at(vec2(40.0, 45.0)).color != dark
+}
+
+// The first panel's picture.
+fn print_of(text: Str) -> Print {
+  puppet = reader.read_pattern(text)
+  sewn = Cloth(puppet, 100_000)
+  paint(draw(puppet, 0, sewn.pieces[0], Coat(puppet.panels, sewn, 1)).svg)
+}
+
+test "notches show over the allowance, and the ruler is 100 mm long" {
+  print = print_of("{rectangle("a", 80, 40, 40)}seam s a.top a.bottom")
+  for step in 0..=16 {
+    x = 5.0 * F64(step)
+    for y in [-8.0, -14.0, 48.0, 54.0] {
+      expect (print.dot_at(vec2(x, y)).color == dark) == (step is 4 | 8 | 12)
+    }
+  }
+
+  ruler = [-15.1, -14.9, 84.9, 85.1].map(x => print.dot_at(vec2(x, 74.5)).color)
+  expect ruler == ["blank", dark, dark, "blank"]
+}
+
+// Here one patch is a ring, whose hole has to be left open for the channel and the patch inside it.
+test "a patch with a hole doesn't cover what's in the hole" {
+  puppet = reader.read_pattern(rectangle("a", 20, 20, 40))
+  piece = Cloth(puppet, 10_000).pieces[0]
+  spot_marks = piece.mesh.places.map(place => {
+    from_ring = (place - vec2(10.0, 10.0)).length() - 6.0
+    lead = (1000.0 * from_ring.abs()).to_int() else panic("a number")
+    marks.Mark { patch: if from_ring < 0.0 { 0 } else { 1 }, lead, margin: 1500 }
+  })
+
+  colors: List<Color> = [Color { red: 1, green: 1, blue: 1 }, Color { red: 2, green: 2, blue: 2 }]
+  print = paint(draw(puppet, 0, piece, Coat { marks: spot_marks, colors, code: "" }).svg)
+  expect [10.0, 16.0, 19.5].map(x => print.dot_at(vec2(x, 10.0)).color)
+    == ["#010101", cream, "#020202"]
+}

@@ -1,0 +1,86 @@
+// Makes up puppets, for tests. A sketch knows its own outlines and seams, so a test needn't take
+// the program's word for them.
+import math { tau }
+import random
+import vectors { vec2 }
+
+type Place = vectors.Vec2<F64>
+
+// The corners run clockwise, and so do each edge's points, whichever way the pattern file has them.
+pub data Outline { corners: List<Place>, edges: List<List<Place>> }
+
+// A panel's index, and that of one of its edges.
+pub data EdgeId { panel: Int, edge: Int }
+
+// `text` is the pattern file.
+pub data Sketch { text: Text, outlines: List<Outline>, seams: List<[EdgeId; 2]>, allowance: F64 }
+
+// A star with deep notches and sharp points, whose corners are shared out among its edges.
+fn random_outline(edit rng: random.Rng) -> Outline {
+  center = vec2(F64(rng.between(-500, 500)), F64(rng.between(-500, 500)))
+  count = rng.between(4, 10)
+  corners = List.filled_by(count, at => {
+    angle = tau * (F64(at) + 0.4 * rng.float()) / F64(count)
+    place = center + vec2(angle.cos(), angle.sin()).scale(12.0 + 30.0 * rng.float())
+    vec2(place.x.round_to(3), place.y.round_to(3))
+  })
+
+  var edges = List<List<Place>>()
+  for at, corner in corners {
+    if at == 0 or rng.chance(0.6) { edges.push([corner]) }
+    edges[edges.size - 1].push(corners[(at + 1) % count])
+  }
+
+  Outline { corners, edges }
+}
+
+fn flip(places: [Place]) -> List<Place> { places.reversed().map(place => vec2(-place.x, place.y)) }
+
+fn Outline.mirrored(self) -> Outline {
+  Outline { corners: flip(@corners), edges: @edges.map(flip) }
+}
+
+fn written(place: Place) -> Text { "{place.x},{place.y}" }
+
+fn write_panel(index: Int, drawn: Outline, edit rng: random.Rng) -> Text {
+  is_backward = rng.chance(0.5)
+  var lines = List<Text>()
+  for at, edge in drawn.edges {
+    places = if is_backward { edge.reversed() } else { copy edge }
+    lines.push("edge e{at} {places.map(written).join(" ")}\n")
+  }
+
+  if is_backward { lines.reverse() }
+  if rng.chance(0.3) {
+    lines.push("area {written(drawn.edges[0][0])} radius 6 patches 20 fade {rng.below(20)}\n")
+  }
+
+  "panel p{index} patches {rng.between(30, 70)}\n{lines.join("")}"
+}
+
+// Up to three panels, with some of their edges sewn at random. That makes darts, tubes and bags,
+// gathers long edges onto short ones, and leaves some panels loose.
+pub fn random_sketch(seed: Int) -> Sketch {
+  var rng = random.new(seed)
+  allowance = [0.0, 4.0, 15.0][rng.below(3)]
+  var text = "ease 999\nallowance {allowance}\n", outlines = List<Outline>(), open = List<EdgeId>()
+  for panel in 0..rng.between(1, 3) {
+    if panel > 0 and rng.chance(0.3) {
+      outlines.push(outlines[panel - 1].mirrored())
+      text.add("panel p{panel} mirrors p{panel - 1}\n")
+    } else {
+      outlines.push(random_outline(edit rng))
+      text.add(write_panel(panel, outlines[panel], edit rng))
+    }
+
+    for edge in 0..outlines[panel].edges.size { open.push(EdgeId { panel, edge }) }
+  }
+
+  rng.shuffle(edit open)
+  seams = List.filled_by(rng.between(0, open.size / 2), at => [open[2 * at], open[2 * at + 1]])
+  for at, sides in seams {
+    text.add("seam s{at} {sides.map(side => "p{side.panel}.e{side.edge}").join(" ")}\n")
+  }
+
+  Sketch { text, outlines, seams, allowance }
+}
