@@ -1,6 +1,7 @@
 import vectors { vec2 }
 import ./reader
 import ./samples { rectangle, slit }
+import ./sketches { Site, random_sketch }
 
 fn cloth_of(text: Str) -> Cloth { Cloth(reader.read_pattern(text), 100_000) }
 
@@ -54,4 +55,24 @@ test "three panels that meet at a corner share its spot" {
   panels = ["a", "b", "c"].map(name => rectangle(name, 10, 10, 60)).join("")
   cloth = cloth_of("{panels}seam ab a.top b.left\nseam bc b.top c.left")
   expect cloth.pieces.all(piece => piece.spot_at(0.0, 0.0) == cloth.pieces[0].spot_at(0.0, 0.0))
+}
+
+test "in any puppet, two vertices share a spot just when the seams bring them together" (
+  seed: Int,
+) {
+  sketch = random_sketch(seed)
+  cloth = cloth_of(sketch.text)
+  var sites_by_spot = List.filled(cloth.spot_count, List<Site>())
+  for panel, piece in cloth.pieces {
+    for vertex, place in piece.mesh.places {
+      sites_by_spot[piece.spots[vertex]].push(Site { panel, place })
+    }
+  }
+
+  // Corners that are within 0.0004 mm of facing each other share a stitch.
+  for sites in sites_by_spot {
+    expected = sketch.sewn_to(sites[0])
+    expect sites.size == expected.size
+    expect expected.all(wanted => sites.any(site => site.is_near(wanted, 0.0005)))
+  }
 }

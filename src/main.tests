@@ -1,5 +1,7 @@
 // These tests run the real main on a simulated machine.
+import vectors { vec2 }
 import server/scenarios { CommandResult, read_file, run_command, start_command, write_file }
+import ./painter { paint }
 import ./samples { rectangle }
 
 const ear = "panel ear patches 30\nedge base 0,0 80,0\nedge rim 80,0 40,120 0,0\n"
@@ -29,6 +31,34 @@ test "a patch carries on through the seam allowance, and around its corners" wit
     a = read_file("out/a.svg") else panic("a picture")
     expect a.contains(`viewBox="-18 -18 120 84"`) and a.contains(`stroke-width="16"`)
     expect a.contains("M30,0 0,0 0,-8 30,-8A8,8 0 0 1 38,0ZM30,20 30,0 38,0 38,20A8,8 0 0 1 30,28Z")
+  })
+}
+
+test "the saved pictures show the same patch and color on both sides of a seam" with scenarios {
+  panels = rectangle("a", 40, 120, 40) + rectangle("b", 30, 123, 25)
+  with_pattern("{panels}seam s a.right b.left", () => {
+    expect run_command("in out").exit_code == 0
+    a = paint(read_file("out/a.svg") else panic("a picture"))
+    b = paint(read_file("out/b.svg") else panic("a picture"))
+    var seen = Set<Text>()
+    for step in 0..100 {
+      along = (F64(step) + 0.5) / 100.0
+      dot = a.dot_at(vec2(39.99, 120.0 * along))
+
+      // Right on a patch's border, rounding decides.
+      if [-0.05, 0.05].any(shift => a.dot_at(vec2(39.99, 120.0 * along + shift)) != dot) {
+        continue
+      }
+
+      expect b.dot_at(vec2(0.01, 123.0 * along)) == dot
+
+      // Stitches that stray into either allowance show the same.
+      expect a.dot_at(vec2(43.0, 120.0 * along)).color == dot.color
+      expect b.dot_at(vec2(-3.0, 123.0 * along)).color == dot.color
+      _ = seen.add(dot.color)
+    }
+
+    expect seen.has("#f4e8cf") and seen.size >= 4
   })
 }
 

@@ -3,6 +3,7 @@
 import math { tau }
 import random
 import vectors { vec2 }
+import ./painter
 
 type Place = vectors.Vec2<F64>
 
@@ -83,4 +84,63 @@ pub fn random_sketch(seed: Int) -> Sketch {
   }
 
   Sketch { text, outlines, seams, allowance }
+}
+
+pub fn Sketch.edge(self, id: EdgeId) -> [Place] { @outlines[id.panel].edges[id.edge] }
+
+fn length_of(edge: [Place]) -> F64 {
+  var length = 0.0
+  for at in 1..edge.size { length += (edge[at] - edge[at - 1]).length() }
+  length
+}
+
+// The place that's this fraction of the way along an edge, and this far into its panel.
+pub fn place_along(edge: [Place], fraction: F64, depth: F64 = 0.0) -> Place {
+  var left = fraction * length_of(edge), at = 1
+  while at < edge.size - 1 and left > length_of(edge[at - 1..=at]) {
+    left -= length_of(edge[at - 1..=at])
+    at += 1
+  }
+
+  along = (edge[at] - edge[at - 1]).normalize_or_zero()
+  edge[at - 1] + along.scale(left) + vec2(-along.y, along.x).scale(depth)
+}
+
+// How far along an edge a place is, if it's on it. An edge that goes all the way around its panel
+// starts and ends at one place.
+fn fractions_at(edge: [Place], place: Place) -> List<F64> {
+  var fractions = List<F64>()
+  for at in 1..edge.size {
+    if painter.distance_to_side(edge[at - 1], edge[at], place) < 1e-9 {
+      fractions.push((length_of(edge[..at]) + (place - edge[at - 1]).length()) / length_of(edge))
+    }
+  }
+
+  fractions
+}
+
+pub data Site { panel: Int, place: Place }
+
+pub fn Site.is_near(self, other: Site, distance: F64) -> Bool {
+  @panel == other.panel and (@place - other.place).length() < distance
+}
+
+// All the places that are one with this once the seams are sewn, including itself.
+pub fn Sketch.sewn_to(self, start: Site) -> List<Site> {
+  var sites: List<Site> = [start], done = 0
+  while done < sites.size {
+    site = sites[done]
+    done += 1
+    for [first, second] in @seams {
+      for (near, far) in [(first, second), (second, first)] {
+        if near.panel != site.panel { continue }
+        for fraction in fractions_at(@edge(near), site.place) {
+          facing = Site { panel: far.panel, place: place_along(@edge(far), 1.0 - fraction) }
+          if not sites.any(each => each.is_near(facing, 1e-7)) { sites.push(facing) }
+        }
+      }
+    }
+  }
+
+  sites
 }

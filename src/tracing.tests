@@ -3,6 +3,7 @@ import vectors { vec2 }
 import ./cloth { Cloth }
 import ./reader
 import ./samples { rectangle, slit }
+import ./sketches { place_along, random_sketch }
 
 // Counts the borders that a ray to the right crosses, and uses nothing of the mesh.
 fn Shape.covers(self, place: Place) -> Bool {
@@ -139,4 +140,36 @@ test "a sliver, and a panel two kilometers wide, are mostly covered with patches
   )
   covered = trace_panels("panel a {panel}", 1)[0].sum(shape => shape.area())
   expect 0.7 * area < covered < area
+}
+
+test "in any puppet, each seam has the same patches on both sides" (seed: Int) {
+  sketch = random_sketch(seed)
+  shapes = trace_panels(sketch.text, seed)
+  for [first, second] in sketch.seams {
+    for step in 0..50 {
+      along = (F64(step) + 0.37) / 50.0
+      here = place_along(sketch.edge(first), along, hair)
+      there = place_along(sketch.edge(second), 1.0 - along, hair)
+      expect patches_at(shapes[first.panel], here.x, here.y)
+        == patches_at(shapes[second.panel], there.x, there.y)
+    }
+  }
+}
+
+fn patches_on(shapes: [Shape]) -> Set<Int> { Set.of(shapes.map(shape => shape.patch)) }
+
+test "no patch jumps a slit, or the gap between two panels that aren't sewn" (seed: Int) {
+  // The second panel lies right on top of the first.
+  [first, second] =
+    trace_panels(slit + slit.replace("slit", "loose"), seed) else panic("two panels")
+  expect not patches_on(first).has_any(patches_on(second))
+
+  // From the slit's upper third, the way around its tip is more than two patches long.
+  var left = Set<Int>(), right = Set<Int>()
+  for y in 0..30 {
+    left.extend(patches_at(first, 49.8, F64(y) + 0.5))
+    right.extend(patches_at(first, 50.2, F64(y) + 0.5))
+  }
+
+  expect not left.has_any(right)
 }
