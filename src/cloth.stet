@@ -45,6 +45,11 @@ fn stitch_edges(pattern: Pattern, max_stitches: Int) -> Map<(Int, Int), List<Sti
   by_edge
 }
 
+// Whether these vertices could be lifted away from the rest without breaking a stitch.
+spec fn comes_away(part: Set<Int>, joins: [(Size, Size)]) -> Bool {
+  every (a, b) in joins { part.has(a) == part.has(b) }
+}
+
 // Gives each vertex its spot, and numbers the spots from 0 with no gaps.
 fn assign_spots(vertex_count: Size, joins: [(Size, Size)]) -> List<Int> {
   require every (a, b) in joins { a < vertex_count and b < vertex_count }
@@ -53,9 +58,27 @@ fn assign_spots(vertex_count: Size, joins: [(Size, Size)]) -> List<Int> {
   // Vertices that are stitched together lie on one spot.
   claim every (a, b) in joins { result[a] == result[b] }
 
+  // No others do: vertices that could be pulled apart never share a spot.
+  claim every part: Set<Int> {
+    if comes_away(part, joins) {
+      every a in 0..vertex_count {
+        every b in 0..vertex_count {
+          if part.has(a) and not part.has(b) { result[a] != result[b] }
+        }
+      }
+    }
+  }
+
   var sets = graph.UnionFind.new()
   for at, (a, b) in joins {
     invariant every (c, d) in joins[..at] { sets.smallest_in_set(c) == sets.smallest_in_set(d) }
+    invariant every part: Set<Int> {
+      if comes_away(part, joins) {
+        every vertex in 0..vertex_count {
+          part.has(vertex) == part.has(sets.smallest_in_set(vertex))
+        }
+      }
+    }
 
     _ = sets.union(a, b)
   }
@@ -67,6 +90,13 @@ fn assign_spots(vertex_count: Size, joins: [(Size, Size)]) -> List<Int> {
     invariant every done in 0..vertex {
       0 <= joined.smallest_in_set(done) <= done
         and spots[done] == spots[joined.smallest_in_set(done)]
+    }
+
+    invariant every spot in spots { 0 <= spot < spot_count }
+    invariant every a in 0..vertex {
+      every b in 0..vertex {
+        if spots[a] == spots[b] { joined.smallest_in_set(a) == joined.smallest_in_set(b) }
+      }
     }
 
     lowest = sets.find(vertex)
