@@ -40,11 +40,52 @@ pub fn is_clockwise(corners: [Point]) -> Bool {
   twice_area > 0
 }
 
+// A line's straight parts are measured this finely, so that rounding them doesn't add up.
+const picometers_per_micrometer = 1_000_000
+
+// Three kilometers, which is farther than any two points can be from each other.
+const max_picometers = 3 * max_micrometers * picometers_per_micrometer
+
+spec fn square(n: Int) -> Int { n * n }
+
+// The distance between two points, rounded down.
+fn picometers_between(a: Point, b: Point) -> Int {
+  claim never panics
+  claim terminates
+  spec exact_square = (square(b.x - a.x) + square(b.y - a.y)) * square(picometers_per_micrometer)
+  claim result >= 0 and square(result) <= exact_square < square(result + 1)
+
+  (across, down) = (b.x - a.x, b.y - a.y)
+  wanted =
+    i128(across * across + down * down) * picometers_per_micrometer * picometers_per_micrometer
+  var low = 0, high = max_picometers
+  while high - low > 1 {
+    invariant 0 <= low < high <= max_picometers and low * low <= wanted < high * high
+    decreases high - low
+
+    middle = (low + high) / 2
+    if i128(middle) * middle <= wanted { low = middle } else { high = middle }
+  }
+
+  low
+}
+
+spec fn picometers_along(points: [Point]) -> Int {
+  range_list(1, points.size).sum(at => picometers_between(points[at - 1], points[at]))
+}
+
 // The length of the line through these points, to the nearest micrometer.
+pub spec fn micrometers_along(points: [Point]) -> Int {
+  (picometers_along(points) + picometers_per_micrometer / 2) / picometers_per_micrometer
+}
+
+// It uses no floats, so an edge has the same length wherever it's drawn, and whichever way it runs.
 pub fn path_length(points: [Point]) -> Int {
-  var mm = 0.0
-  for at in 1..points.size { mm += (points[at].place() - points[at - 1].place()).length() }
-  (mm * F64(micrometers_per_mm)).round().to_int() else panic("a length is finite")
+  claim result == micrometers_along(points)
+
+  var total: i128 = 0
+  for at in 1..points.size { total += picometers_between(points[at - 1], points[at]) }
+  Int((total + picometers_per_micrometer / 2) / picometers_per_micrometer)
 }
 
 fn is_on_segment(point: Point, a: Point, b: Point) -> Bool {

@@ -14,6 +14,18 @@ test "a length follows every bend" {
   expect path_length(points([(0, 0), (1000, 1000)])) == 1414
 }
 
+// This line is 1,577,536.49999992 micrometers long. Floats rounded it up when it was far away.
+test "a length doesn't depend on where the line is drawn" {
+  x: Coordinate = each(0, 900_000_100)
+  expect path_length(points([(x, 0), (x + 1_577_536, 1256)])) == 1_577_536
+}
+
+test "a length is rounded once, and not at each bend" {
+  zigzag = List.filled_by(1001, at => Point { x: at, y: at % 2 })
+  expect path_length(zigzag) == 1414
+  expect path_length(zigzag[..3]) == 3
+}
+
 test "an outline may be drawn in either direction" {
   corners = points([(0, 0), (9, 0), (9, 9), (5, 1), (0, 9)])
   expect is_clockwise(corners)
