@@ -6,7 +6,7 @@ import ./cloth { Cloth }
 import ./coat { Coat }
 import ./mesh { TooManyVertices }
 import ./outline { mm_text }
-import ./pattern { Misfits, Pattern, Seam }
+import ./pattern { Misfit, Misfits, Pattern, Seam }
 import ./picture
 import ./reader
 
@@ -76,10 +76,11 @@ fn report(exit_code: u8, message: Str) -> u8 {
   io.report(exit_code, "giraffe: {system.unquoted_line(message)}")
 }
 
-fn describe_misfit(seam: Seam) -> Text {
-  "seam {seam.name} is refused: {seam.first.name} is {mm_text(seam.first.length)} mm and "
-    + "{seam.second.name} is {mm_text(seam.second.length)} mm, which differ by "
-    + "{mm_text(seam.difference())} mm, and the ease is {mm_text(seam.ease)} mm"
+fn describe_misfit(misfit: Misfit) -> Text {
+  Misfit { seam, first_length, second_length } = misfit
+  "seam {seam.name} is refused: {seam.first.name} is {mm_text(first_length)} mm and "
+    + "{seam.second.name} is {mm_text(second_length)} mm, which differ by "
+    + "{mm_text(misfit.difference())} mm, and the ease is {mm_text(seam.ease)} mm"
 }
 
 fn main() -> u8 {
@@ -88,7 +89,7 @@ fn main() -> u8 {
     return match failure {
       reader.Mistake(mistake) => report(1, "line {mistake.line}: {mistake.message}")
       Misfits(refusal) => {
-        for seam in refusal.seams { _ = report(1, describe_misfit(seam)) }
+        for misfit in refusal.list { _ = report(1, describe_misfit(misfit)) }
         1
       }
       TooManyVertices(_) => {

@@ -1,17 +1,37 @@
 // A whole puppet: its panels, and the seams that join them.
+import ./outline
 import ./panel { Edge, Length, Panel }
 
 // One of the two edges in a seam. `name` is written PANEL.EDGE, and `panel` and `edge` are indexes.
-pub data Side { name: Text, panel: Size, edge: Size, length: Size }
+pub data Side { name: Text, panel: Size, edge: Size }
 
 pub data Seam { name: Text, first: Side, second: Side, ease: Length }
 
-spec fn can_be_sewn(seam: Seam) -> Bool {
-  seam.first.length <= seam.second.length + seam.ease
-    and seam.second.length <= seam.first.length + seam.ease
+// Whether a side's indexes lead to the edge that has its name.
+pub spec fn is_found(side: Side, panels: [Panel]) -> Bool {
+  side.panel < panels.size
+    and side.edge < panels[side.panel].edges.size
+    and side.name.bytes
+      == panels[side.panel].name.bytes + ['.'] + panels[side.panel].edges[side.edge].name.bytes
 }
 
-pub fn Seam.difference(self) -> Int { (@first.length - @second.length).abs() }
+pub spec fn has_both_edges(seam: Seam, panels: [Panel]) -> Bool {
+  is_found(seam.first, panels) and is_found(seam.second, panels)
+}
+
+spec fn length_of(side: Side, panels: [Panel]) -> Int {
+  if is_found(side, panels) {
+    outline.micrometers_along(panels[side.panel].edges[side.edge].points)
+  } else {
+    0
+  }
+}
+
+spec fn can_be_sewn(seam: Seam, panels: [Panel]) -> Bool {
+  has_both_edges(seam, panels)
+    and length_of(seam.first, panels) <= length_of(seam.second, panels) + seam.ease
+    and length_of(seam.second, panels) <= length_of(seam.first, panels) + seam.ease
+}
 
 pub type Pattern {
   pub readonly panels: List<Panel>,
@@ -20,22 +40,51 @@ pub type Pattern {
   pub readonly allowance: Length,
 }
   // Nobody gets a coat for a puppet with an edge that's too long to ease onto its partner.
-  claim every seam in @seams { can_be_sewn(seam) }
+  claim every seam in @seams { can_be_sewn(seam, @panels) }
 
-// The seams whose edges differ in length by more than their ease.
-pub data Misfits { seams: List<Seam> }
+// A seam whose edges differ in length by more than its ease. The lengths are in micrometers.
+pub data Misfit { seam: Seam, first_length: Int, second_length: Int }
+
+pub fn Misfit.difference(self) -> Int { (@first_length - @second_length).abs() }
+
+spec fn is_measured(misfit: Misfit, panels: [Panel]) -> Bool {
+  misfit.first_length == length_of(misfit.seam.first, panels)
+    and misfit.second_length == length_of(misfit.seam.second, panels)
+}
+
+pub data Misfits { list: List<Misfit> }
+
+fn measure(side: Side, panels: [Panel]) -> Int {
+  proved require is_found(side, panels)
+  claim result == length_of(side, panels)
+
+  panels[side.panel].edges[side.edge].length()
+}
 
 pub fn Pattern.new(panels: [Panel], seams: [Seam], allowance: Length) -> Pattern {
-  claim fails == any seam in seams { not can_be_sewn(seam) }
-  claim if succeeds { result.seams == seams }
+  proved require every seam in seams { has_both_edges(seam, panels) }
+  claim fails == any seam in seams { not can_be_sewn(seam, panels) }
+  claim if succeeds { result.seams == seams and result.panels == panels }
 
-  // A refusal lists every seam that doesn't fit, and no other.
+  // A refusal lists every seam that doesn't fit, and no other, with its edges' true lengths.
   claim if fails Misfits(refusal) {
-    every seam in seams { refusal.seams.has(seam) == not can_be_sewn(seam) }
+    refusal.list.map(misfit => misfit.seam) == seams.filter(seam => not can_be_sewn(seam, panels))
+      and every misfit in refusal.list { is_measured(misfit, panels) }
   }
 
-  misfits = seams.filter(seam => seam.difference() > seam.ease)
-  if not misfits.is_empty() { fail Misfits { seams: misfits } }
+  var misfits = List<Misfit>()
+  for at, seam in seams {
+    invariant misfits.map(misfit => misfit.seam)
+      == seams[..at].filter(each => not can_be_sewn(each, panels))
+    invariant every misfit in misfits { is_measured(misfit, panels) }
+
+    (first_length, second_length) = (measure(seam.first, panels), measure(seam.second, panels))
+    if (first_length - second_length).abs() > seam.ease {
+      misfits.push(Misfit { seam, first_length, second_length })
+    }
+  }
+
+  if not misfits.is_empty() { fail Misfits { list: misfits } }
   Pattern { panels, seams, allowance }
 }
 

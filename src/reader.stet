@@ -109,6 +109,8 @@ fn read_panel(heading: Statement, parts: [Statement], panels: [Panel]) -> Panel 
 }
 
 fn Statement.side(self, word: Str, panels: [Panel]) -> Side {
+  claim if succeeds { result.name == word and pattern.is_found(result, panels) }
+
   (panel_name, some(edge_name)) =
     word.cut('.') else fail @mistake("expected PANEL.EDGE, but found '{word}'")
   panel_index = panels.find_where(each => each.name == panel_name)
@@ -116,10 +118,20 @@ fn Statement.side(self, word: Str, panels: [Panel]) -> Side {
   edges = panels[panel_index].edges
   edge = edges.find_where(each => each.name == edge_name)
     else fail @mistake("panel {panel_name} has no edge named {edge_name}")
-  Side { name: word, panel: panel_index, edge, length: edges[edge].length() }
+  Side { name: word, panel: panel_index, edge }
 }
 
 fn Statement.seam(self, panels: [Panel], usual_ease: Length) -> Seam {
+  claim if succeeds { pattern.has_both_edges(result, panels) }
+
+  // The seam has the name and the edges that its line gives.
+  claim if succeeds {
+    @words.size >= 4
+      and result.name == @words[1]
+      and result.first.name == @words[2]
+      and result.second.name == @words[3]
+  }
+
   ease = match @words {
     [_, _, _, _] => usual_ease
     [_, _, _, _, "ease", length] => @length(length)
@@ -131,6 +143,11 @@ fn Statement.seam(self, panels: [Panel], usual_ease: Length) -> Seam {
 }
 
 fn read_seams(statements: [Statement], panels: [Panel], usual_ease: Length) -> List<Seam> {
+  claim if succeeds { result.size == statements.size }
+  claim if succeeds {
+    every seam in result { pattern.has_both_edges(seam, panels) }
+  }
+
   var seams = List<Seam>(), names = Set<Text>(), seam_of_edge = Map<Text, Text>()
   for statement in statements {
     seam = statement.seam(panels, usual_ease)

@@ -63,7 +63,7 @@ const pair = """
 
 fn refused_seams(text: Str) -> List<Text> {
   _ = read_pattern(text) catch pattern.Misfits(refusal) {
-    return refusal.seams.map(seam => seam.name)
+    return refusal.list.map(misfit => misfit.seam.name)
   }
 
   []
