@@ -33,6 +33,20 @@ spec fn can_be_sewn(seam: Seam, panels: [Panel]) -> Bool {
     and length_of(seam.second, panels) <= length_of(seam.first, panels) + seam.ease
 }
 
+spec fn is_same_edge(a: Side, b: Side) -> Bool { a.panel == b.panel and a.edge == b.edge }
+
+spec fn sews(seam: Seam, side: Side) -> Bool {
+  is_same_edge(seam.first, side) or is_same_edge(seam.second, side)
+}
+
+pub spec fn sews_no_edge_twice(seams: [Seam]) -> Bool {
+  every at, seam in seams {
+    not is_same_edge(seam.first, seam.second) and every earlier in 0..at {
+      not sews(seams[earlier], seam.first) and not sews(seams[earlier], seam.second)
+    }
+  }
+}
+
 pub type Pattern {
   pub readonly panels: List<Panel>,
   pub readonly seams: List<Seam>,
@@ -41,6 +55,9 @@ pub type Pattern {
 }
   // Nobody gets a coat for a puppet with an edge that's too long to ease onto its partner.
   claim every seam in @seams { can_be_sewn(seam, @panels) }
+
+  // An edge is stitched to suit its one partner, so its patches couldn't meet a second's.
+  claim sews_no_edge_twice(@seams)
 
 // A seam whose edges differ in length by more than its ease. The lengths are in micrometers.
 pub data Misfit { seam: Seam, first_length: Int, second_length: Int }
@@ -63,6 +80,7 @@ fn measure(side: Side, panels: [Panel]) -> Int {
 
 pub fn Pattern.new(panels: [Panel], seams: [Seam], allowance: Length) -> Pattern {
   proved require every seam in seams { has_both_edges(seam, panels) }
+  proved require sews_no_edge_twice(seams)
   claim fails == any seam in seams { not can_be_sewn(seam, panels) }
   claim if succeeds { result.seams == seams and result.panels == panels }
 

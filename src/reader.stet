@@ -150,6 +150,13 @@ fn read_seams(statements: [Statement], panels: [Panel], usual_ease: Length) -> L
 
   var seams = List<Seam>(), names = Set<Text>(), seam_of_edge = Map<Text, Text>()
   for statement in statements {
+    invariant every each in seams { pattern.has_both_edges(each, panels) }
+    invariant every each in seams {
+      seam_of_edge.has(each.first.name) and seam_of_edge.has(each.second.name)
+    }
+
+    invariant pattern.sews_no_edge_twice(seams)
+
     seam = statement.seam(panels, usual_ease)
     if not names.add(seam.name) {
       fail statement.mistake("there's already a seam named {seam.name}")
