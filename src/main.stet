@@ -10,6 +10,11 @@ import ./pattern { Misfit, Misfits, Pattern, Seam }
 import ./picture
 import ./reader
 
+// Nothing is written until the pattern has been read, and its seams and size have been accepted.
+claim before io.save(_, _, _) { reader.read_pattern returned _ and Cloth.new returned _ }
+claim before io.make_folders(_, _) { reader.read_pattern returned _ and Cloth.new returned _ }
+claim never uses files except [io.read_text, io.is_same_file, io.make_folders, io.save]
+
 // About how many of the mesh's vertices go to each patch.
 const vertices_per_patch = 1000
 
@@ -40,6 +45,11 @@ fn describe_join(puppet: Pattern, seam: Seam) -> Text {
 fn count_patches(count: Int) -> Text { count.with_noun("patch", "patches") }
 
 fn save_coat(options: Options, puppet: Pattern) {
+  // A run that succeeds has saved a picture for every panel.
+  claim if succeeds {
+    io.save.calls.size == puppet.panels.size and io.save never failed
+  }
+
   folder = options.folder.path()
   for panel in puppet.panels {
     if io.is_same_file(options.pattern.path(), picture_path(folder, panel.name)) {
@@ -63,10 +73,8 @@ fn save_coat(options: Options, puppet: Pattern) {
 }
 
 fn run(options: Options) {
-  // A pattern that's refused leaves the disk as it was.
-  claim before io.save(_, _, _) { reader.read_pattern returned _ }
-  claim before io.make_folders(_, _) { reader.read_pattern returned _ }
-  claim never uses files except [io.read_text, io.is_same_file, io.make_folders, io.save]
+  // Whatever a pattern is refused for, the disk is left as it was.
+  claim if fails and not fails io.Error(_) { io.save never called and io.make_folders never called }
 
   save_coat(options, reader.read_pattern(io.read_text(options.pattern.path())))
 }

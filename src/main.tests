@@ -126,6 +126,14 @@ test "a picture never replaces the pattern" with scenarios {
   })
 }
 
+test "a picture that can't be saved exits with 2, and prints no summary" with scenarios {
+  with_pattern("{ear}panel other mirrors ear", () => {
+    write_file("out/other.svg/keep", "")
+    outcome = run_command("in out")
+    expect outcome.exit_code == 2 and outcome.stdout == "" and outcome.stderr.contains("other.svg")
+  })
+}
+
 test "a mistake in the pattern exits with 1, and a missing file with 2" with scenarios {
   with_pattern("{ear}sleeve", () => {
     expect run_command("in out") == CommandResult {
