@@ -76,3 +76,13 @@ test "in any puppet, two vertices share a spot just when the seams bring them to
     expect expected.all(wanted => sites.any(site => site.is_near(wanted, 0.0005)))
   }
 }
+
+test "each panel's mesh is as fine as its own patches need" {
+  cloth = cloth_of(rectangle("a", 90, 90, 200) + rectangle("b", 90, 90, 40))
+  for index, size in [200.0, 40.0] {
+    found = cloth.pieces[index].mesh
+    for side, start in found.starts {
+      expect (found.places[found.end(side)] - found.places[start]).length() <= size / 20.0
+    }
+  }
+}

@@ -3,17 +3,17 @@ import ./reader
 import ./samples { rectangle }
 
 // The area in square millimeters that each patch won, with its share of the channels, counting only
-// the triangles that `is_counted` accepts.
-fn areas_won(text: Str, seed: Int, is_counted: fn(Place) -> Bool) -> Map<Int, F64> {
+// the triangles that `is_counted` accepts, by their panel and place.
+fn areas_won(text: Str, seed: Int, is_counted: fn(Int, Place) -> Bool) -> Map<Int, F64> {
   found = reader.read_pattern(text)
   sewn = Cloth(found, 1_000_000)
   grown = Coat(found.panels, sewn, seed)
   var areas = Map<Int, F64>()
-  for piece in sewn.pieces {
+  for panel, piece in sewn.pieces {
     for first in 0..piece.mesh.starts.size by 3 {
       [a, b, c] = piece.mesh.starts[first..first + 3].map(vertex => piece.mesh.places[vertex])
         else panic("three corners")
-      if not is_counted(a) { continue }
+      if not is_counted(panel, a) { continue }
       winner = grown.marks[piece.spots[piece.mesh.starts[first]]].patch
       areas.get_or_insert(winner, 0.0) += (b - a).cross(c - a) / 2.0
     }
@@ -30,22 +30,35 @@ fn typical_size(areas: Map<Int, F64>) -> F64 {
 const torus = "seam around a.left a.right\nseam along a.top a.bottom\n"
 
 test "patches come out at the size that was asked for" {
-  size = typical_size(areas_won("{rectangle("a", 280, 280, 40)}{torus}", each(1, 2), _ => true))
+  size =
+    typical_size(areas_won("{rectangle("a", 280, 280, 40)}{torus}", each(1, 2), (_, _) => true))
   expect 36.0 < size < 44.0
 }
 
 test "an area's patches come out at the area's size" {
   text = "{rectangle("a", 400, 400, 200)}area 200,200 radius 100 patches 20"
-  areas =
-    areas_won(text, 1, place => (place.x - 200.0).abs() < 70.0 and (place.y - 200.0).abs() < 70.0)
+  areas = areas_won(
+    text,
+    1,
+    (_, place) => (place.x - 200.0).abs() < 70.0 and (place.y - 200.0).abs() < 70.0,
+  )
 
   // Patches that the square cuts are counted too, so it holds about 8 by 8 and not 7 by 7.
   expect 54 <= areas.size <= 74
 }
 
+test "panels that are sewn together each keep their own patch size" {
+  panels = rectangle("a", 480, 240, 60) + rectangle("b", 240, 240, 30)
+  text = "{panels}seam ab a.right b.left\nseam ba b.right a.left\n"
+    + "seam a a.top a.bottom\nseam b b.top b.bottom"
+  (index, wanted) = each((0, 60.0), (1, 30.0))
+  size = typical_size(areas_won(text, each(1, 2), (panel, _) => panel == index))
+  expect 0.9 * wanted < size < 1.1 * wanted
+}
+
 test "a panel smaller than a patch gets one to itself" {
   text = rectangle("a", 10, 10, 900) + rectangle("b", 10, 10, 900)
-  expect areas_won(text, 1, _ => true).values() == [100.0, 100.0]
+  expect areas_won(text, 1, (_, _) => true).values() == [100.0, 100.0]
 }
 
 test "a patch is always darker than the channels" (seed: Int) {

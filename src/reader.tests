@@ -15,6 +15,11 @@ test "a panel is read in micrometers, past comments and blank lines" {
     == [Point { x: 0, y: 0 }, Point { x: 80_000, y: 0 }, Point { x: 40_000, y: 120_500 }]
 }
 
+test "a number is rounded to the nearest micrometer" {
+  found = read_pattern(ear.replace("40,120.5", "1.0006,8.1154")).panels[0]
+  expect found.corners()[2] == Point { x: 1001, y: 8115 }
+}
+
 test "a panel that's drawn counterclockwise is the same panel" {
   backward = "panel ear patches 30\nedge rim 0,0 40,120.5 40,120.5 80,0\nedge base 80,0 0,0"
   expect read_pattern(backward).panels[0].edges == read_pattern(ear).panels[0].edges
@@ -103,8 +108,9 @@ test "the ease is one length, and isn't negative" {
 test "an area has its own patch size, which fades to the panel's" {
   areas = "area 10,0 radius 20 patches 10 fade 40\narea 10,0 radius 5 patches 99"
   found = read_pattern("{ear}{areas}").panels[0]
-  sizes = [10.0, 15.0, 16.0, 30.0, 50.0, 70.0, 900.0].map(x => found.patch_size_at(vec2(x, 0.0)))
-  expect sizes == [99.0, 99.0, 10.0, 10.0, 20.0, 30.0, 30.0]
+  sizes =
+    [10.0, 15.0, 16.0, 30.0, 40.0, 50.0, 70.0, 900.0].map(x => found.patch_size_at(vec2(x, 0.0)))
+  expect sizes == [99.0, 99.0, 10.0, 10.0, 15.0, 20.0, 30.0, 30.0]
   expect mistake_in("{ear}area 1,1")
     == "4: expected: area X,Y radius LENGTH patches SIZE [fade LENGTH]"
 }

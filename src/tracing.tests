@@ -116,6 +116,15 @@ fn Shape.area(self) -> F64 {
   twice_area / 2.0
 }
 
+// A square patch with half of a channel all around it would cover (1 - width)² of its share.
+test "channels are about a tenth as wide as the patches, large or small" {
+  size = each(10, 200)
+  [shapes] =
+    trace_panels(rectangle("a", 7 * size, 7 * size, size), each(1, 2)) else panic("one panel")
+  covered = shapes.sum(shape => shape.area()) / F64(49 * size * size)
+  expect 0.08 < 1.0 - covered.sqrt() < 0.12
+}
+
 type Width = Int where 1 <= it <= 60
 type Grain = Int where 25 <= it <= 400
 
