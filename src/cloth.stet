@@ -112,7 +112,7 @@ fn assign_spots(vertex_count: Size, joins: [(Size, Size)]) -> List<Int> {
 }
 
 // Fails with TooManyVertices if the meshes would need more than `max_vertices` between them.
-pub fn Cloth.new(pattern: Pattern, max_vertices: Int) -> Cloth {
+pub fn Cloth.new(pattern: Pattern, max_vertices: Int) -> Cloth uses nothing {
   stitches_by_edge = stitch_edges(pattern, max_vertices)
 
   // Here the vertices of all the meshes are counted in one sequence.

@@ -51,7 +51,8 @@ fn to_distance(patches: F64) -> Distance {
   Distance((patches * F64(one_patch)).to_int() else panic("a distance is within the reach"))
 }
 
-pub fn Coat.new(panels: [Panel], sewn: Cloth, seed: Int) -> Coat {
+// Nothing but the seed may vary a coat, or a spoiled panel couldn't be printed again.
+pub fn Coat.new(panels: [Panel], sewn: Cloth, seed: Int) -> Coat uses nothing {
   var rng = random.new(seed)
   var ground = Ground(panels, sewn)
   ground.stretch(ground.noise(16, edit rng).map(bump => 1.0 + waviness * bump))

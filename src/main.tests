@@ -74,6 +74,7 @@ test "only sewn edges have notches, at their quarters" with scenarios {
   with_pattern(text, () => {
     expect run_command("in out").exit_code == 0
     expect read_file("out/a.svg")?.contains(` d="M10,-4 10,-8M20,-4 20,-8M30,-4 30,-8"`) == true
+    expect read_file("out/b.svg")?.contains(` d="M-34,0 -38,0M-20,-4 -20,-8M-10,-4 -10,-8"`) == true
   })
 }
 
@@ -96,6 +97,18 @@ test "a seed gives the same coat again, and another seed gives another" with sce
     expect runs[0].stdout[5..11] != runs[2].stdout[5..11]
     expect read_file("first/a.svg") == read_file("again/a.svg")
     expect read_file("first/a.svg") != read_file("other/a.svg")
+  })
+}
+
+// If this fails, a panel printed by the new version won't match those that a workshop already has.
+test "a pattern gives the coat that it always has" with scenarios {
+  panels = rectangle("a", 40, 120, 40) + rectangle("b", 30, 123, 25)
+  with_pattern("{panels}seam s a.right b.left", () => {
+    expect run_command(each("in out", "in out --seed 1")).stdout.lines()[0]
+      == "coat fedbfd: 12 patches"
+    a = read_file("out/a.svg") else panic("a picture")
+    expect a.contains(`id="patch-1" fill="#995623" d="M36.62,88.78 `)
+    expect a.contains(`id="patch-12" fill="#9e5a24" d="M38.77,20.94 `)
   })
 }
 

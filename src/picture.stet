@@ -91,7 +91,7 @@ fn draw_caption(caption: Str, left: F64, top: F64) -> Html {
 
 pub data Picture { svg: Text, patch_count: Size }
 
-pub fn draw(puppet: Pattern, panel_index: Int, piece: Piece, grown: Coat) -> Picture {
+pub fn draw(puppet: Pattern, panel_index: Int, piece: Piece, grown: Coat) -> Picture uses nothing {
   panel = puppet.panels[panel_index]
   allowance = to_mm(puppet.allowance)
   corners = panel.corners().map(corner => corner.place())

@@ -205,7 +205,7 @@ fn split_into_blocks(text: Str) -> List<Block> {
   blocks
 }
 
-pub fn read_pattern(text: Str) -> Pattern {
+pub fn read_pattern(text: Str) -> Pattern uses nothing {
   var panels = List<Panel>(), seam_lines = List<Statement>()
   var ease: Length? = none, allowance: Length? = none
   for Block { heading, parts } in split_into_blocks(text) {
