@@ -20,6 +20,7 @@
 - Names have only the letters a to z in either case, digits, - and _. Two panels' names have to differ by more than case.
 - A mistake in the file is reported by its line, one at a time, and before any seam is refused for its ease.
 - Channels are about a tenth as wide as the patches beside them. A piece of cloth that's smaller than a patch may be all one patch.
+- In an inside corner or a narrow dart, two edges' allowances overlap, and either one's patch may show there. A notch that would fall on the panel itself isn't shown.
 - A coat of more than about 10,000 patches, which takes over a minute and some 3 GB, is refused, since a patch size in the wrong unit would otherwise fill the memory. `--max-patches` raises that.
 - The seed is 1 unless it's given.
 - Each picture is saved whole, and replaces any of the same name, but never the pattern. Other files in the folder are left alone. A run that stops partway may leave pictures of two coats, which their codes tell apart.
