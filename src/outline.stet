@@ -60,6 +60,7 @@ fn picometers_between(a: Point, b: Point) -> Int {
     i128(across * across + down * down) * picometers_per_micrometer * picometers_per_micrometer
   var low = 0, high = max_picometers
   while high - low > 1 {
+    // This is a binary search for the square root.
     invariant 0 <= low < high <= max_picometers and low * low <= wanted < high * high
     decreases high - low
 

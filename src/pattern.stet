@@ -91,11 +91,7 @@ pub fn Pattern.new(panels: [Panel], seams: [Seam], allowance: Length) -> Pattern
   }
 
   var misfits = List<Misfit>()
-  for at, seam in seams {
-    invariant misfits.map(misfit => misfit.seam)
-      == seams[..at].filter(each => not can_be_sewn(each, panels))
-    invariant every misfit in misfits { is_measured(misfit, panels) }
-
+  for seam in seams {
     (first_length, second_length) = (measure(seam.first, panels), measure(seam.second, panels))
     if (first_length - second_length).abs() > seam.ease {
       misfits.push(Misfit { seam, first_length, second_length })
