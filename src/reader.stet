@@ -121,16 +121,17 @@ fn Statement.side(self, word: Str, panels: [Panel]) -> Side {
   Side { name: word, panel: panel_index, edge }
 }
 
+// Whether a seam has the name and the edges that this line gives.
+spec fn Statement.describes(self, seam: Seam) -> Bool {
+  @words.size >= 4
+    and seam.name == @words[1]
+    and seam.first.name == @words[2]
+    and seam.second.name == @words[3]
+}
+
 fn Statement.seam(self, panels: [Panel], usual_ease: Length) -> Seam {
   claim if succeeds { pattern.has_both_edges(result, panels) }
-
-  // The seam has the name and the edges that its line gives.
-  claim if succeeds {
-    @words.size >= 4
-      and result.name == @words[1]
-      and result.first.name == @words[2]
-      and result.second.name == @words[3]
-  }
+  claim if succeeds { @describes(result) }
 
   ease = match @words {
     [_, _, _, _] => usual_ease
@@ -143,7 +144,10 @@ fn Statement.seam(self, panels: [Panel], usual_ease: Length) -> Seam {
 }
 
 fn read_seams(statements: [Statement], panels: [Panel], usual_ease: Length) -> List<Seam> {
-  claim if succeeds { result.size == statements.size }
+  claim if succeeds {
+    result.size == statements.size and every at, seam in result { statements[at].describes(seam) }
+  }
+
   claim if succeeds {
     every seam in result { pattern.has_both_edges(seam, panels) }
   }
