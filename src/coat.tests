@@ -47,6 +47,14 @@ test "an area's patches come out at the area's size" {
   expect 54 <= areas.size <= 74
 }
 
+test "a panel keeps its own patch size between two areas of far larger patches" {
+  ends = "area 0,75 radius 90 patches 10000\narea 400,75 radius 90 patches 10000"
+  areas = areas_won(rectangle("a", 400, 150, 30) + ends, 1, (_, place) => 110.0 < place.x < 290.0)
+
+  // With the patches that it cuts, the middle holds about 7 by 6.
+  expect 35 <= areas.size <= 49
+}
+
 test "panels that are sewn together each keep their own patch size" {
   panels = rectangle("a", 480, 240, 60) + rectangle("b", 240, 240, 30)
   text = "{panels}seam ab a.right b.left\nseam ba b.right a.left\n"
