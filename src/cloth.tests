@@ -1,3 +1,4 @@
+import random
 import vectors { vec2 }
 import ./reader
 import ./samples { rectangle, slit }
@@ -84,5 +85,35 @@ test "each panel's mesh is as fine as its own patches need" {
     for side, start in found.starts {
       expect (found.places[found.end(side)] - found.places[start]).length() <= size / 20.0
     }
+  }
+}
+
+// Its patches are anything from half to a thousand times the size of a panel's of 40 mm.
+fn random_area(edit rng: random.Rng) -> Text {
+  center = "{rng.between(-20, 120)},{rng.between(-20, 80)}"
+  size = 20 * 2.pow(rng.below(12))
+  fade = if rng.chance(0.5) { 0 } else { rng.below(40) }
+  "area {center} radius {rng.below(60)} patches {size} fade {fade}\n"
+}
+
+// Patches are only found at vertices, so a longer side could pass over one.
+test "whatever a panel's areas, no side of its mesh spans more than a part of a patch" (seed: Int) {
+  var rng = random.new(seed)
+  for _ in 0..5 {
+    var text = rectangle("a", 100, 60, 40)
+    for _ in 0..rng.between(1, 5) { text.add(random_area(edit rng)) }
+    if rng.chance(0.5) { text.add("seam s a.left a.top ease 40") }
+
+    (drawn, found) = (reader.read_pattern(text).panels[0], cloth_of(text).pieces[0].mesh)
+    var most_patches_crossed = 0.0
+    for side, start in found.starts {
+      (from, to) = (found.places[start], found.places[found.end(side)])
+      for share in [0.0, 0.25, 0.5, 0.75] {
+        size = drawn.patch_size_at(from.mix(to, share))
+        most_patches_crossed = max(most_patches_crossed, (to - from).length() / size)
+      }
+    }
+
+    expect most_patches_crossed < 0.4
   }
 }
