@@ -19,7 +19,7 @@
 - A panel is one outline with no holes, which may not cross or touch itself. So a slit needs some width.
 - Names have only the letters a to z in either case, digits, - and _. Two panels' names have to differ by more than case.
 - A mistake in the file is reported by its line, one at a time, and before any seam is refused for its ease.
-- Channels are about a tenth as wide as the patches beside them. A piece of cloth that's smaller than a patch may be all one patch.
+- Channels are about a tenth as wide as the patches beside them. A piece of cloth or an area that's smaller than its patches may be all one patch, or all channel, as the seed has it.
 - In an inside corner or a narrow dart, two edges' allowances overlap, and either one's patch may show there. A notch that would fall on the panel itself isn't shown.
 - A coat of more than about 10,000 patches, which takes over a minute and some 3 GB, is refused, since a patch size in the wrong unit would otherwise fill the memory. `--max-patches` raises that.
 - The seed is 1 unless it's given.

@@ -112,6 +112,17 @@ test "a pattern gives the coat that it always has" with scenarios {
   })
 }
 
+test "a pattern with areas gives the coat that it always has" with scenarios {
+  areas = """
+    area 0,0 radius 50 patches 150
+    area 90,60 radius 10 patches 15 fade 30
+    area 120,60 radius 25 patches 60 fade 10
+    """
+  with_pattern(rectangle("a", 120, 80, 30) + areas, () => {
+    expect run_command("in out").stdout.lines()[0] == "coat 729be1: 12 patches"
+  })
+}
+
 test "a patch size in the wrong unit is refused before it fills the memory" with scenarios {
   with_pattern(ear, () => {
     stderr = "giraffe: the coat would have more than about 2 patches: "

@@ -36,6 +36,11 @@ pub fn Area.distance_to(self, place: Place) -> F64 {
   max((place - @center.place()).length() - to_mm(@radius), 0.0)
 }
 
+// How many millimeters a place is inside the far end of the fade, or 0 if it's beyond that.
+pub fn Area.depth_at(self, place: Place) -> F64 {
+  max(to_mm(@radius + @fade) - (place - @center.place()).length(), 0.0)
+}
+
 // The edges run clockwise, end to end, around an outline that doesn't touch itself.
 pub type Panel {
   pub readonly name: Text,

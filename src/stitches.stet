@@ -7,16 +7,23 @@ import ./panel { Panel }
 // How many of the mesh's longest sides it takes to cross a patch.
 pub const sides_per_patch = 20.0
 
-// The longest that the mesh's sides may be at a place. It narrows on the way to an area of small
-// patches, so that the area can't hide between two vertices.
+// How many it takes to cross one of the panel's own patches, just inside an area of larger ones.
+// It's enough to find those patches, and asks nothing more of an area with up to five times their
+// size.
+const sides_per_nearby_patch = 4.0
+
+// The longest that the mesh's sides may be at a place. It narrows on the way into an area of small
+// patches, and on the way out of one of large patches, so that no patch can hide between two
+// vertices.
 pub fn spacing_at(panel: Panel, place: Place) -> F64 {
-  var spacing = panel.patch_size_at(place) / sides_per_patch
+  var spacing = panel.patch_size_at(place) / sides_per_patch, depth = 0.0
   for area in panel.areas {
     inside = to_mm(area.patch_size) / sides_per_patch
     spacing = min(spacing, inside + mesh.spacing_slope * area.distance_to(place))
+    depth = max(depth, area.depth_at(place))
   }
 
-  spacing
+  min(spacing, to_mm(panel.patch_size) / sides_per_nearby_patch + mesh.spacing_slope * depth)
 }
 
 // An edge, in the direction that it's sewn. `fractions` says how far along it each point is, from 0
