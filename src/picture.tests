@@ -77,8 +77,15 @@ fn Model.allows(self, dot: Dot, place: Place) -> Bool {
     distance < 0.015 or (not @is_inside(place) and -0.015 < @allowance - distance < blur)
   if dot.color == cream and is_beside_strip { return true }
 
-  angles = List.filled_by(32, step => tau * F64(step) / 32.0)
-  angles.any(angle => @dots_for(place + vec2(angle.cos(), angle.sin()).scale(blur)).has(dot))
+  // The inner rings find the tip of a patch that's shorter than the blur.
+  for radius in [blur, blur / 3.0, blur / 10.0] {
+    for step in 0..32 {
+      angle = tau * F64(step) / 32.0
+      if @dots_for(place + vec2(angle.cos(), angle.sin()).scale(radius)).has(dot) { return true }
+    }
+  }
+
+  false
 }
 
 // Looks at places from the middle of the panel out to the page beyond its cutting line.
@@ -127,13 +134,19 @@ fn expect_true_pictures(text: Str, seed: Int, outlines: [List<Place>], allowance
   }
 }
 
-test "any panel's picture shows its coat, carried on through the allowance to a cutting line" (
-  seed: Int,
-) {
+fn expect_true_sketch(seed: Int) {
   sketch = random_sketch(seed)
   outlines = sketch.outlines.map(each => copy each.corners)
   expect_true_pictures(sketch.text, seed, outlines, sketch.allowance)
 }
+
+test "any panel's picture shows its coat, carried on through the allowance to a cutting line" (
+  seed: Int,
+) {
+  expect_true_sketch(seed)
+}
+
+test "a patch that covers just 0.07 mm of a corner shows there" { expect_true_sketch(10099484) }
 
 test "neither the allowance nor a notch reaches into the panel across a narrow dart" {
   corners = [
