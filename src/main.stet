@@ -50,6 +50,11 @@ fn save_coat(options: Options, puppet: Pattern) {
     io.save.calls.size == puppet.panels.size and io.save never failed
   }
 
+  // Nothing is reported until then.
+  claim before Console.print(_) {
+    io.save.calls.size == puppet.panels.size and io.save never failed
+  }
+
   folder = options.folder.path()
   for panel in puppet.panels {
     if io.is_same_file(options.pattern.path(), picture_path(folder, panel.name)) {
