@@ -152,6 +152,8 @@ fn read_seams(statements: [Statement], panels: [Panel], usual_ease: Length) -> L
     every seam in result { pattern.has_both_edges(seam, panels) }
   }
 
+  claim if succeeds { pattern.sews_no_edge_twice(result) }
+
   var seams = List<Seam>(), names = Set<Text>(), seam_of_edge = Map<Text, Text>()
   for statement in statements {
     invariant every each in seams { pattern.has_both_edges(each, panels) }
@@ -209,10 +211,23 @@ fn split_into_blocks(text: Str) -> List<Block> {
   blocks
 }
 
-pub fn read_pattern(text: Str) -> Pattern uses nothing {
+spec fn seam_lines_of(blocks: [Block]) -> List<Statement> {
+  blocks.filter(block => block.heading.words[0] == "seam").map(block => block.heading)
+}
+
+fn read_blocks(blocks: [Block]) -> Pattern {
+  // No seam is left out, so none escapes the check of its ease.
+  claim if succeeds {
+    result.seams.size == seam_lines_of(blocks).size
+      and every at, seam in result.seams { seam_lines_of(blocks)[at].describes(seam) }
+  }
+
   var panels = List<Panel>(), seam_lines = List<Statement>()
   var ease: Length? = none, allowance: Length? = none
-  for Block { heading, parts } in split_into_blocks(text) {
+  for at, block in blocks {
+    invariant seam_lines == seam_lines_of(blocks[..at])
+
+    Block { heading, parts } = block
     match heading.words[0] {
       "panel" => {
         added = read_panel(heading, parts, panels)
@@ -241,3 +256,5 @@ pub fn read_pattern(text: Str) -> Pattern uses nothing {
     allowance else default_allowance,
   )
 }
+
+pub fn read_pattern(text: Str) -> Pattern uses nothing { read_blocks(split_into_blocks(text)) }
