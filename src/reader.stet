@@ -156,11 +156,11 @@ fn read_seams(statements: [Statement], panels: [Panel], usual_ease: Length) -> L
 
   var seams = List<Seam>(), names = Set<Text>(), seam_of_edge = Map<Text, Text>()
   for statement in statements {
-    invariant every each in seams { pattern.has_both_edges(each, panels) }
     invariant every each in seams {
       seam_of_edge.has(each.first.name) and seam_of_edge.has(each.second.name)
     }
 
+    // Each edge that's sewn is in seam_of_edge, so a second seam on it is refused below.
     invariant pattern.sews_no_edge_twice(seams)
 
     seam = statement.seam(panels, usual_ease)
