@@ -156,6 +156,8 @@ fn read_seams(statements: [Statement], panels: [Panel], usual_ease: Length) -> L
 
   var seams = List<Seam>(), names = Set<Text>(), seam_of_edge = Map<Text, Text>()
   for statement in statements {
+    // A side's name follows from its indexes, so an edge can't be sewn again under another name.
+    invariant every each in seams { pattern.has_both_edges(each, panels) }
     invariant every each in seams {
       seam_of_edge.has(each.first.name) and seam_of_edge.has(each.second.name)
     }
