@@ -1,9 +1,6 @@
 # Notes
 
 ## Open questions
-- SPEC.md doesn't say whether ease is a length or a percentage. It's taken as a length in millimeters.
-- SPEC.md doesn't say how the maker tells which ends of two edges meet. It's taken that every panel is drawn from its printed side and sewn with that side out, which leaves only one way to join two edges.
-- SPEC.md doesn't say what to print outside a panel. No sewing line is drawn, so a dart or slit that's narrower than two allowances has no line to sew or cut along. A line just outside the panel would show where, but would also show wherever the stitches stray.
 - Should an area still count toward the limit on patches where a later area covers it? It does now, so a coat of 40 patches can be refused as having over 10,000. Counting only what shows would give a different coat to patterns whose areas overlap, and their panels couldn't be reprinted.
 
 ## Rules that must always hold
@@ -14,16 +11,19 @@
 5. Patches come out at the size that was asked for in each area.
 6. A picture has its panel's true shape and size, and the same pattern and seed always give the same pictures, so a spoiled panel can be printed again.
 7. A pattern that's refused writes no pictures.
+8. A guide runs along each part of the sewing line from which a line straight outward meets the same panel again within two allowances, exactly two included, and nowhere else. No ink shows inside a panel.
 
 ## Other rules
-- Edges that differ by exactly the ease are accepted. Coordinates and lengths are rounded to 0.001 mm, and no number may be over a kilometer.
+- Ease is a length in millimeters. Edges that differ by exactly the ease are accepted. Coordinates and lengths are rounded to 0.001 mm, and no number may be over a kilometer.
+- Panels are drawn from the printed side, which settles which ends of two edges meet. The printed seam lines are how the maker checks it.
 - An edge is in at most one seam. To sew a fold shut, split its edge in two at the fold.
 - A panel is one outline with no holes, which may not cross or touch itself. So a slit needs some width.
 - Names have only the letters a to z in either case, digits, - and _. Two panels' names have to differ by more than case.
 - A mistake in the file is reported by its line, one at a time, and before any seam is refused for its ease.
 - Channels are about a tenth as wide as the patches beside them. A piece of cloth or an area that's smaller than its patches may be all one patch, or all channel, as the seed has it.
 - In an inside corner or a narrow dart, two edges' allowances overlap, and either one's patch may show there. There's no cutting line between them. A notch that would fall on the panel itself isn't shown, and with no allowance there are no notches.
-- A program that smooths edges as it draws an SVG, as Chromium does, shows a pale line one pixel wide along the sewing line.
+- A guide is in the cutting line's ink, with dashes and gaps of at most 3 mm. It's 0.5 mm wide, or less where there's no room. It lies just outside the sewing line and touches it, right up to a dart's tip, and shows over both allowances. A picture that needs none has no `guides` element.
+- A program that smooths edges as it draws an SVG, as Chromium does, shows a pale line one pixel wide along the sewing line. That's acceptable.
 - A coat of more than about 10,000 patches, which takes over a minute and some 3 GB, is refused, since a patch size in the wrong unit would otherwise fill the memory. The count is an estimate, and includes the patches of an area that a later one covers. `--max-patches` raises the limit.
 - The seed is 1 unless it's given.
 - Each picture is saved whole, and replaces any of the same name, but never the pattern. Other files in the folder are left alone. A run that stops partway may leave pictures of two coats, which their codes tell apart.
