@@ -123,6 +123,52 @@ test "a pattern with areas gives the coat that it always has" with scenarios {
   })
 }
 
+const flank = "panel flank patches 60\nedge top 0,0 400,0\nedge rest 400,0 400,400 0,400 0,0\n"
+const fine_area = "area 200,200 radius 200 patches 3\n"
+const wider_area = "area 200,200 radius 210 patches 60\n"
+
+test "a covered area's patches don't count toward the limit" with scenarios {
+  with_pattern(flank + fine_area + wider_area, () => {
+    expect run_command("in out --max-patches 200")
+      == CommandResult { stdout: "coat e088c8: 49 patches\nflank.svg: 49 patches\n" }
+  })
+}
+
+test "an earlier area doesn't cover a later one" with scenarios {
+  with_pattern(flank + wider_area + fine_area, () => {
+    outcome = run_command("in out --max-patches 200")
+    expect outcome.exit_code == 1 and outcome.stdout == ""
+    expect outcome.stderr.contains("--max-patches")
+  })
+}
+
+// At a fade of 60, the first area touches the last one's circle from inside.
+fn flanks_with_fade(fade: Str) -> Text {
+  """
+    {flank}area 230,240 radius 100 patches 25 fade {fade}
+    area 0,400 radius 40 patches 45
+    area 200,200 radius 210 patches 80 fade 20
+    panel other mirrors flank
+    seam spine flank.top other.top
+    """
+}
+
+const spine = "seam spine: flank.top at 0,0 meets other.top at 0,0\n"
+
+test "an area whose fade touches a later circle from inside is covered" with scenarios {
+  with_pattern(flanks_with_fade("60"), () => {
+    stdout = "coat 8d9d3e: 63 patches\nflank.svg: 34 patches\nother.svg: 35 patches\n{spine}"
+    expect run_command("in out") == CommandResult { stdout }
+  })
+}
+
+test "an area that sticks out by 0.001 mm gives the coat that it always has" with scenarios {
+  with_pattern(flanks_with_fade("60.001"), () => {
+    stdout = "coat 7ec2ca: 66 patches\nflank.svg: 33 patches\nother.svg: 39 patches\n{spine}"
+    expect run_command("in out") == CommandResult { stdout }
+  })
+}
+
 test "a patch size in the wrong unit is refused before it fills the memory" with scenarios {
   with_pattern(ear, () => {
     stderr = "giraffe: the coat would have more than about 2 patches: "
