@@ -41,6 +41,18 @@ pub fn Area.depth_at(self, place: Place) -> F64 {
   max(to_mm(@radius + @fade) - (place - @center.place()).length(), 0.0)
 }
 
+// Whether an area's circle and all of its fade lie inside another's circle, or touch it from
+// inside.
+spec fn lies_inside(inner: Area, outer: Area) -> Bool {
+  room = outer.radius - inner.radius - inner.fade
+  (across, down) = (inner.center.x - outer.center.x, inner.center.y - outer.center.y)
+  room >= 0 and across * across + down * down <= room * room
+}
+
+spec fn is_covered(areas: [Area], at: Int) -> Bool {
+  at >= 0 and any later in at + 1..areas.size { lies_inside(areas[at], areas[later]) }
+}
+
 // The edges run clockwise, end to end, around an outline that doesn't touch itself.
 pub type Panel {
   pub readonly name: Text,
@@ -48,6 +60,8 @@ pub type Panel {
   pub readonly patch_size: PatchSize,
   pub readonly areas: List<Area>,
 }
+  // A panel holds no covered area, so no code can give one an effect.
+  claim every at in 0..@areas.size { not is_covered(@areas, at) }
 
 pub type Flaw = no_area | gap(from: Text, to: Text) | tangle(near: Point)
 
