@@ -1,17 +1,15 @@
 # Notes
 
-## Open questions
-- Should an area still count toward the limit on patches where a later area covers it? It does now, so a coat of 40 patches can be refused as having over 10,000. Counting only what shows would give a different coat to patterns whose areas overlap, and their panels couldn't be reprinted.
-
 ## Rules that must always hold
 1. A patch that reaches a seam carries on at the same place on the other side, as the same patch, in the same color.
 2. Every point inside a panel belongs to one patch or to a channel. Nothing is left blank, and no two patches overlap or touch.
 3. Every seam whose edges differ in length by more than its ease is refused by name, and no other seam is refused for its length.
 4. Patches cross only where the cloth is sewn, and never jump a slit or an open edge.
 5. Patches come out at the size that was asked for in each area.
-6. A picture has its panel's true shape and size, and the same pattern and seed always give the same pictures, so a spoiled panel can be printed again.
+6. A picture has its panel's true shape and size, and the same pattern and seed always give the same pictures, so a spoiled panel can be printed again. A pattern with no covered area keeps its coat and code from version to version.
 7. A pattern that's refused writes no pictures.
 8. A guide runs along each part of the sewing line from which a line straight outward meets the same panel again within two allowances, exactly two included, and nowhere else. No ink shows inside a panel.
+9. Deleting a covered area's valid line never changes a pattern's output or pictures.
 
 ## Other rules
 - Ease is a length in millimeters. Edges that differ by exactly the ease are accepted. Coordinates and lengths are rounded to 0.001 mm, and no number may be over a kilometer.
@@ -24,6 +22,6 @@
 - In an inside corner or a narrow dart, two edges' allowances overlap, and either one's patch may show there. There's no cutting line between them. A notch that would fall on the panel itself isn't shown, and with no allowance there are no notches.
 - A guide is in the cutting line's ink, with dashes and gaps of at most 3 mm. It's 0.5 mm wide, or less where there's no room. It lies just outside the sewing line and touches it, right up to a dart's tip, and shows over both allowances. A picture that needs none has no `guides` element.
 - A program that smooths edges as it draws an SVG, as Chromium does, shows a pale line one pixel wide along the sewing line. That's acceptable.
-- A coat of more than about 10,000 patches, which takes over a minute and some 3 GB, is refused, since a patch size in the wrong unit would otherwise fill the memory. The count is an estimate, and includes the patches of an area that a later one covers. `--max-patches` raises the limit.
+- A coat of more than about 10,000 patches, which takes over a minute and some 3 GB, is refused, since a patch size in the wrong unit would otherwise fill the memory. The count is an estimate, and includes the hidden patches of an area that isn't covered. `--max-patches` raises the limit.
 - The seed is 1 unless it's given.
 - Each picture is saved whole, and replaces any of the same name, but never the pattern. Other files in the folder are left alone. A run that stops partway may leave pictures of two coats, which their codes tell apart.

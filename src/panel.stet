@@ -41,8 +41,7 @@ pub fn Area.depth_at(self, place: Place) -> F64 {
   max(to_mm(@radius + @fade) - (place - @center.place()).length(), 0.0)
 }
 
-// Whether an area's circle and all of its fade lie inside another's circle, or touch it from
-// inside.
+// Whether an area's circle and all of its fade lie inside another's circle. They may touch it.
 spec fn lies_inside(inner: Area, outer: Area) -> Bool {
   room = outer.radius - inner.radius - inner.fade
   (across, down) = (inner.center.x - outer.center.x, inner.center.y - outer.center.y)
@@ -51,6 +50,24 @@ spec fn lies_inside(inner: Area, outer: Area) -> Bool {
 
 spec fn is_covered(areas: [Area], at: Int) -> Bool {
   at >= 0 and any later in at + 1..areas.size { lies_inside(areas[at], areas[later]) }
+}
+
+fn Area.covers(self, other: Area) -> Bool {
+  claim never panics
+  claim result == lies_inside(other, self)
+
+  room = @radius - (other.radius + other.fade)
+  (across, down) = (@center.x - other.center.x, @center.y - other.center.y)
+  room >= 0 and across * across + down * down <= room * room
+}
+
+fn without_covered(areas: [Area]) -> List<Area> {
+  var kept = List<Area>()
+  for at, area in areas {
+    if not areas[at + 1..].any(later => later.covers(area)) { kept.push(area) }
+  }
+
+  kept
 }
 
 // The edges run clockwise, end to end, around an outline that doesn't touch itself.
@@ -75,6 +92,12 @@ fn turned_around(edges: [Edge]) -> List<Edge> {
 
 // The edges may be given in either direction around the panel.
 pub fn Panel.new(name: Str, edges: [Edge], patch_size: PatchSize, areas: [Area]) -> Panel {
+  // Every other area is kept, in its order.
+  claim if succeeds {
+    result.areas
+      == range_list(0, areas.size).filter(at => not is_covered(areas, at)).map(at => areas[at])
+  }
+
   for at, edge in edges {
     next = edges[(at + 1) % edges.size]
     if edge.end() != next.start() { fail Flaw.gap(edge.name, next.name) }
@@ -85,13 +108,13 @@ pub fn Panel.new(name: Str, edges: [Edge], patch_size: PatchSize, areas: [Area])
   if outline.find_tangle(corners) is some(at) { fail Flaw.tangle(corners[at]) }
 
   clockwise = if outline.is_clockwise(corners) { copy edges } else { turned_around(edges) }
-  Panel { name, edges: clockwise, patch_size, areas }
+  Panel { name, edges: clockwise, patch_size, areas: without_covered(areas) }
 }
 
 // Every point of the outline once, clockwise from the start of the first edge.
 pub fn Panel.corners(self) -> List<Point> { corners_of(@edges) }
 
-// The patch size that's wanted at a place, in millimeters. A later area covers an earlier one.
+// The patch size that's wanted at a place, in millimeters. A later area lies over an earlier one.
 pub fn Panel.patch_size_at(self, place: Place) -> F64 {
   var size = to_mm(@patch_size)
   for area in @areas {

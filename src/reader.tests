@@ -115,6 +115,11 @@ test "an area has its own patch size, which fades to the panel's" {
     == "4: expected: area X,Y radius LENGTH patches SIZE [fade LENGTH]"
 }
 
+test "a mistake on a covered area's line is still reported" {
+  expect mistake_in("{ear}area 0,0 radius 1 patches 0\narea 0,0 radius 9 patches 5")
+    == "4: a patch size must be more than 0"
+}
+
 test "a mirrored panel has its edges and areas flipped" {
   flipped = read_pattern("{ear}area 10,0 radius 1 patches 5\npanel other mirrors ear").panels[1]
   expect flipped.name == "other" and outline.is_clockwise(flipped.corners())
