@@ -138,3 +138,55 @@ pub fn Panel.mirrored(self, name: Str) -> Panel {
   areas = @areas.map(area => Area { ..area, center: mirror(area.center) })
   Panel { name, edges: turned_around(edges), patch_size: @patch_size, areas }
 }
+
+// Deleting a covered area's line uncovers no other area, and covers none.
+pub proof fn deleting_uncovers_nothing(areas: [Area], deleted: Size) {
+  require is_covered(areas, deleted)
+
+  spec rest = areas[..deleted] + areas[deleted + 1..]
+  claim every at in 0..rest.size {
+    is_covered(rest, at) == is_covered(areas, if at < deleted { at } else { at + 1 })
+  }
+
+  prove every inner in areas {
+    every outer in areas {
+      if lies_inside(inner, areas[deleted]) and lies_inside(areas[deleted], outer) {
+        lies_inside(inner, outer)
+      }
+    }
+  } by {
+    covering_carries_over(inner, areas[deleted], outer)
+  }
+}
+
+proof fn covering_carries_over(inner: Area, middle: Area, outer: Area) {
+  claim if lies_inside(inner, middle) and lies_inside(middle, outer) { lies_inside(inner, outer) }
+
+  if lies_inside(inner, middle) and lies_inside(middle, outer) {
+    triangle_inequality(
+      inner.center.x - middle.center.x,
+      inner.center.y - middle.center.y,
+      middle.radius - inner.radius - inner.fade,
+      middle.center.x - outer.center.x,
+      middle.center.y - outer.center.y,
+      outer.radius - middle.radius,
+    )
+  }
+}
+
+// Two steps, (a, b) of at most r and (c, d) of at most s, go no farther than r + s.
+proof fn triangle_inequality(a: Int, b: Int, r: Int, c: Int, d: Int, s: Int) {
+  require r >= 0, s >= 0, a * a + b * b <= r * r, c * c + d * d <= s * s
+  claim (a + c) * (a + c) + (b + d) * (b + d) <= (r + s) * (r + s)
+
+  spec dot = a * c + b * d
+  spec cross = a * d - b * c
+  prove dot * dot + cross * cross == (a * a + b * b) * (c * c + d * d)
+  prove (a * a + b * b) * (c * c + d * d) <= (r * r) * (s * s)
+  prove dot * dot <= (r * s) * (r * s)
+  roots_keep_order(dot, r * s)
+}
+
+proof fn roots_keep_order(x: Int, y: Int) {
+  claim if y >= 0 and x * x <= y * y { x <= y }
+}
