@@ -35,6 +35,43 @@ fn random_outline(edit rng: random.Rng) -> Outline {
   Outline { corners, edges }
 }
 
+// A comb with clockwise corners, turned to any angle. Its darts and slits are bent and uneven, and
+// they and the teeth between them may be thinner than a guide.
+pub fn random_comb(edit rng: random.Rng) -> List<Place> {
+  widths = [0.1, 0.4, 2.0, 7.0, 25.0, 40.0]
+  bend = vec2(40.0 * rng.float() - 20.0, 20.0)
+  var corners: List<Place> = [vec2(-30.0, 0.0)], x = 0.0
+  for _ in 0..rng.between(1, 4) {
+    width = widths[rng.below(6)]
+    tip = vec2(x, 40.0)
+    corners.extend([vec2(x, 0.0) + bend.scale(0.5 * rng.float()), vec2(x, 0.0) + bend, tip])
+    if rng.chance(0.5) { corners.push(tip + vec2(width * (0.5 + 0.5 * rng.float()), 0.0)) }
+    x += width
+    corners.extend([vec2(x, 0.0) + bend, vec2(x, 0.0) + bend.scale(0.5 * rng.float())])
+    x += widths[rng.below(4)]
+  }
+
+  corners.extend([vec2(x + 30.0, 0.0), vec2(x + 30.0, 50.0), vec2(-30.0, 50.0)])
+  angle = tau * rng.float()
+  first = rng.below(corners.size)
+  (corners[first..] + corners[..first]).map(corner => {
+    corner.rotate(vec2(angle.cos(), angle.sin())).map(mm => mm.round_to(3))
+  })
+}
+
+// How far a line goes from a place on the outline before it meets the outline again.
+pub fn gap_from(corners: [Place], place: Place, heading: Place) -> F64 {
+  var gap = F64.infinity()
+  for at, corner in corners {
+    side = corners[(at + 1) % corners.size] - corner
+    distance = (corner - place).cross(side) / heading.cross(side)
+    fraction = (corner - place).cross(heading) / heading.cross(side)
+    if distance > 1e-9 and 0.0 <= fraction <= 1.0 { gap = min(gap, distance) }
+  }
+
+  gap
+}
+
 fn flip(places: [Place]) -> List<Place> { places.reversed().map(place => vec2(-place.x, place.y)) }
 
 fn Outline.mirrored(self) -> Outline {

@@ -1,0 +1,116 @@
+// Finds the guides that show where to sew or cut a narrow dart or slit. The allowances of its two
+// sides fill it, so it has no cutting line.
+import vectors { vec2 }
+import ./outline { Place, Point, to_mm }
+import ./panel { Length }
+
+// In millimeters. A guide is only narrower where the panel is in the way.
+const full_width = 0.5
+
+// A straight part of a guide. It runs clockwise along the sewing line, and its width changes evenly
+// from one end to the other. `outward` has a length of 1.
+pub type Band { from: Place, to: Place, outward: Place, from_width: F64, to_width: F64 }
+
+fn Band.length(self) -> F64 { (@to - @from).length() }
+
+// One straight side of the outline. `across` and `down` lead to its end, and are in micrometers.
+type Side { start: Point, across: Int, down: Int, micrometers: F64 }
+
+fn Side.new(start: Point, end: Point) -> Side {
+  (across, down) = (end.x - start.x, end.y - start.y)
+  Side { start, across, down, micrometers: F64(across * across + down * down).sqrt() }
+}
+
+fn Side.length(self) -> F64 { @micrometers / F64(outline.micrometers_per_mm) }
+
+// A point's place in millimeters, with x along the side and y straight out from it. Only the last
+// step rounds, so a right angle and a gap of just two allowances stay exact on a slanted side.
+fn Side.locate(self, point: Point) -> Place {
+  (x, y) = (point.x - @start.x, point.y - @start.y)
+  scale = @micrometers * F64(outline.micrometers_per_mm)
+  vec2(F64(x * @across + y * @down) / scale, F64(x * @down - y * @across) / scale)
+}
+
+// Another side of the outline, located from the side that it faces.
+type Wall { from: Place, to: Place }
+
+fn Wall.gap_at(self, x: F64) -> F64 {
+  @from.y + (@to.y - @from.y) * (x - @from.x) / (@to.x - @from.x)
+}
+
+// The x at which the gap passes through this size, if it does.
+fn Wall.crossing(self, gap: F64) -> F64? {
+  if (@from.y < gap) == (@to.y < gap) { return none }
+  @from.x + (@to.x - @from.x) * (gap - @from.y) / (@to.y - @from.y)
+}
+
+// The sides by which a line straight outward might enter the panel within `reach`. The outline runs
+// clockwise, so they're among those that run the other way.
+fn Side.walls(self, corners: [Point], reach: F64) -> List<Wall> {
+  var walls = List<Wall>(), to = @locate(corners[corners.size - 1])
+  for corner in corners {
+    from = @locate(corner)
+    is_opposite = max(from.x, 0.0) < min(to.x, @length())
+    if is_opposite and max(from.y, to.y) > 0.0 and min(from.y, to.y) <= reach {
+      walls.push(Wall { from, to })
+    }
+
+    to = from
+  }
+
+  walls
+}
+
+// Cuts a side wherever a wall starts or ends, comes within reach, or starts to narrow the guide.
+fn cuts_for(walls: [Wall], length: F64, reach: F64) -> List<F64> {
+  var cuts: List<F64> = [0.0, length]
+  for wall in walls {
+    cuts.extend([wall.from.x, wall.to.x])
+    cuts.append([full_width, reach].filter_map(gap => wall.crossing(gap)))
+  }
+
+  cuts.retain(x => 0.0 <= x <= length)
+  cuts.sort_by(x => x)
+  cuts.dedup()
+  cuts
+}
+
+fn bands_along(start: Point, end: Point, corners: [Point], reach: F64) -> List<Band> {
+  side = Side(start, end)
+  walls = side.walls(corners, reach)
+  cuts = cuts_for(walls, side.length(), reach)
+  direction = (end.place() - start.place()).normalize_or_zero()
+  var bands = List<Band>()
+  for at in 1..cuts.size {
+    // Walls never cross, so the one that's nearest halfway between two cuts is nearest all the way.
+    (from, to) = (cuts[at - 1], cuts[at])
+    middle = (from + to) / 2.0
+    ahead =
+      walls.filter(wall => wall.from.x <= from and to <= wall.to.x and wall.gap_at(middle) > 0.0)
+    nearest = ahead.min_by(wall => wall.gap_at(middle)) else continue
+    if nearest.gap_at(middle) > reach { continue }
+
+    bands.push(Band {
+      from: start.place() + direction.scale(from),
+      to: start.place() + direction.scale(to),
+      outward: direction.perpendicular().scale(-1.0),
+      from_width: min(nearest.gap_at(from), full_width),
+      to_width: min(nearest.gap_at(to), full_width),
+    })
+  }
+
+  bands
+}
+
+// The parts of a clockwise outline from which a line straight outward meets the panel again within
+// two allowances, in order.
+pub fn find_bands(corners: [Point], allowance: Length) -> List<Band> {
+  var bands = List<Band>()
+  for at, start in corners {
+    bands.append(
+      bands_along(start, corners[(at + 1) % corners.size], corners, to_mm(2 * allowance))
+    )
+  }
+
+  bands
+}
