@@ -104,7 +104,7 @@ fn bands_along(start: Point, end: Point, corners: [Point], reach: F64) -> List<B
 
 // The parts of a clockwise outline from which a line straight outward meets the panel again within
 // two allowances, in order.
-pub fn find_bands(corners: [Point], allowance: Length) -> List<Band> {
+fn find_bands(corners: [Point], allowance: Length) -> List<Band> {
   var bands = List<Band>()
   for at, start in corners {
     bands.append(
@@ -113,4 +113,81 @@ pub fn find_bands(corners: [Point], allowance: Length) -> List<Band> {
   }
 
   bands
+}
+
+// A gap is as long as two dashes, which is just under 3 mm. So two dashes that meet end to end are
+// no longer than that, and where both sides of a slit share one line, they can't fill its gaps.
+const max_dash = 1.45
+
+// Pictures round to this, so they can't show a shorter guide, or a shorter break in one.
+const least_length = 0.01
+
+fn Band.leads_to(self, next: Band) -> Bool { (next.from - @to).length() < least_length }
+
+// Joins bands into runs that are dashed as one, so that a curve of many points gets whole dashes. A
+// run ends where the line turns back, which puts a dash at a dart's tip, even a rounded one.
+fn runs_of(bands: [Band]) -> List<List<Band>> {
+  // The outline may start partway along a guide, so this starts after a break.
+  var first = 1
+  while first < bands.size and bands[first - 1].leads_to(bands[first]) { first += 1 }
+
+  var runs = List<List<Band>>()
+  for at in 0..bands.size {
+    band = bands[(first + at) % bands.size]
+    if edit runs.last() is some(run) and carries_on(run, band) {
+      run.push(band)
+    } else {
+      runs.push([band])
+    }
+  }
+
+  runs
+}
+
+fn carries_on(run: [Band], next: Band) -> Bool {
+  (first, last) = (run[0], run[run.size - 1])
+  last.leads_to(next)
+    and next.outward.dot(first.outward) >= 0.0
+    and next.outward.dot(last.outward) >= 0.0
+}
+
+// The part between two distances from the band's start.
+fn Band.between(self, near: F64, far: F64) -> Band {
+  (first, last) = (near / @length(), far / @length())
+  Band {
+    from: @from.mix(@to, first),
+    to: @from.mix(@to, last),
+    outward: @outward,
+    from_width: @from_width + first * (@to_width - @from_width),
+    to_width: @from_width + last * (@to_width - @from_width),
+  }
+}
+
+// A run starts and ends with a dash, and has at least one gap.
+fn dash_run(run: [Band]) -> List<Band> {
+  length = run.sum(band => band.length())
+  if length < least_length { return [] }
+
+  gaps = max(((length / max_dash - 1.0) / 3.0).ceil(), 1.0)
+  dash = length / (3.0 * gaps + 1.0)
+
+  // `start` is how far along the band the dash starts. It's negative if that was on an earlier one.
+  var pieces = List<Band>(), start = 0.0
+  for band in run {
+    loop {
+      (near, far) = (max(start, 0.0), min(start + dash, band.length()))
+      if near < far { pieces.push(band.between(near, far)) }
+      if start + dash > band.length() { break }
+      start += 3.0 * dash
+    }
+
+    start -= band.length()
+  }
+
+  pieces
+}
+
+// The inked parts of a clockwise outline's guides. A dash that bends is in several pieces.
+pub fn dashes(corners: [Point], allowance: Length) -> List<Band> {
+  runs_of(find_bands(corners, allowance)).flat_map(run => dash_run(run))
 }

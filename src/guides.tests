@@ -1,3 +1,4 @@
+import math { pi }
 import random
 import ./painter { distance_to_side }
 import ./reader
@@ -71,4 +72,48 @@ test "with no allowance, not even a dart's tip is marked" {
 test "the largest outline doesn't overflow" {
   corners = outline_of("-1e6,-1e6 1e6,-1e6 1e6,999999 -999999,-999999 1e6,1e6 -1e6,1e6")
   expect guided_length(corners, each(15_000, outline.max_micrometers)) > 5_600_000.0
+}
+
+// Adds up the lengths of bands that lie end to end.
+fn joined_lengths(bands: [Band]) -> List<F64> {
+  var lengths = List<F64>()
+  for at, band in bands {
+    if at == 0 or (band.from - bands[at - 1].to).length() > 1e-6 { lengths.push(0.0) }
+    lengths[lengths.size - 1] += band.length()
+  }
+
+  lengths
+}
+
+fn distance_to_ink(pieces: [Band], place: Place) -> F64 {
+  pieces.map(piece => distance_to_side(piece.from, piece.to, place)).min_by(mm => mm)
+    else F64.infinity()
+}
+
+test "a curve of many points has whole dashes" {
+  wave = List.filled_by(201, at => vec2(50.0 + 3.0 * (F64(at) / 50.0).sin(), 0.2 * F64(at)))
+  far_side = wave.reversed().map(place => place + vec2(5.0, 0.0))
+  rest = [vec2(99.0, 0.0), vec2(99.0, 99.0), vec2(0.0, 99.0), vec2(0.0, 0.0)]
+  pieces = dashes(to_points(wave + far_side + rest), 15_000)
+  expect joined_lengths(pieces).filter(length => not (1.0 < length <= 3.0)) == []
+  expect wave[20..180].all(place => distance_to_ink(pieces, place) < 1.5)
+}
+
+test "a dart has a dash at its tip, whether that's sharp, blunt or round" {
+  (steps, depth) = (each(2, 4, 12), each(40.0, 41.0, 42.0, 43.0))
+  point = each(0.5, 1.0, 30.0)
+  end = List.filled_by(steps + 1, at => {
+    angle = pi * F64(at) / F64(steps)
+    vec2(50.0 - angle.cos(), depth + point * angle.sin())
+  })
+
+  rest =
+    [(51, 0), (99, 0), (99, 99), (0, 99), (0, 0), (49, 0)].map(((x, y)) => vec2(F64(x), F64(y)))
+  pieces = dashes(to_points(end + rest), 15_000)
+  expect distance_to_ink(pieces, vec2(50.0, depth + point)) < 1e-6
+  expect joined_lengths(pieces).all(length => length <= 3.0)
+}
+
+test "a right angle that rounding has made a little sharper gets no dash" {
+  expect dashes(outline_of("0,0 50.001,0 50,50 100,50 100,100 0,100"), 15_000) == []
 }
