@@ -13,6 +13,10 @@ pub type Band { from: Place, to: Place, outward: Place, from_width: F64, to_widt
 
 fn Band.length(self) -> F64 { (@to - @from).length() }
 
+pub fn Band.corners(self) -> [Place; 4] {
+  [@to, @from, @from + @outward.scale(@from_width), @to + @outward.scale(@to_width)]
+}
+
 // One straight side of the outline. `across` and `down` lead to its end, and are in micrometers.
 type Side { start: Point, across: Int, down: Int, micrometers: F64 }
 
@@ -115,9 +119,9 @@ fn find_bands(corners: [Point], allowance: Length) -> List<Band> {
   bands
 }
 
-// A gap is as long as two dashes, which is just under 3 mm. So two dashes that meet end to end are
-// no longer than that, and where both sides of a slit share one line, they can't fill its gaps.
-const max_dash = 1.45
+// Dashes and gaps may be 3 mm long. In a hairline slit, both sides' dashes fall on one line, so a
+// gap is as long as two dashes, and the other side can't fill it.
+const max_dash = 1.2
 
 // Pictures round to this, so they can't show a shorter guide, or a shorter break in one.
 const least_length = 0.01
@@ -163,16 +167,16 @@ fn Band.between(self, near: F64, far: F64) -> Band {
   }
 }
 
-// A run starts and ends with a dash, and has at least one gap.
+// A run starts and ends with half a dash, so two that meet make a whole one.
 fn dash_run(run: [Band]) -> List<Band> {
   length = run.sum(band => band.length())
   if length < least_length { return [] }
 
-  gaps = max(((length / max_dash - 1.0) / 3.0).ceil(), 1.0)
-  dash = length / (3.0 * gaps + 1.0)
+  gaps = (length / (3.0 * max_dash)).ceil()
+  dash = length / (3.0 * gaps)
 
-  // `start` is how far along the band the dash starts. It's negative if that was on an earlier one.
-  var pieces = List<Band>(), start = 0.0
+  // `start` is how far along the band the dash starts. It's negative if that's before the band.
+  var pieces = List<Band>(), start = -dash / 2.0
   for band in run {
     loop {
       (near, far) = (max(start, 0.0), min(start + dash, band.length()))

@@ -95,7 +95,10 @@ test "a curve of many points has whole dashes" {
   far_side = wave.reversed().map(place => place + vec2(5.0, 0.0))
   rest = [vec2(99.0, 0.0), vec2(99.0, 99.0), vec2(0.0, 99.0), vec2(0.0, 0.0)]
   pieces = dashes(to_points(wave + far_side + rest), 15_000)
-  expect joined_lengths(pieces).filter(length => not (1.0 < length <= 3.0)) == []
+
+  // There's half a dash at each side of the mouth.
+  lengths = joined_lengths(pieces)
+  expect lengths[1..lengths.size - 1].filter(length => not (1.0 < length <= 1.2)) == []
   expect wave[20..180].all(place => distance_to_ink(pieces, place) < 1.5)
 }
 

@@ -20,7 +20,7 @@ test "each panel gets a picture at its true size" with scenarios {
     a = read_file("out/a.svg") else panic("a picture")
     expect a.contains(`width="120mm" height="98mm" viewBox="-25 -25 120 98"`)
     expect a.contains(`d="M0,0 30,0 30,20 0,20Z"`)
-    expect a.contains(">a, coat {code}<")
+    expect a.contains(">a, coat {code}<") and not a.contains("guides")
     expect read_file("out/b.svg")?.contains(`d="M0,0 0,20 -30,20 -30,0Z"`) == true
   })
 }

@@ -3,6 +3,7 @@
 import markup
 import ./cloth { Piece }
 import ./coat { Coat, Color, channel_color }
+import ./guides { Band }
 import ./outline { Place, to_mm }
 import ./pattern { Pattern }
 import ./tracing { Shape, Stretch, Tracer }
@@ -78,6 +79,12 @@ fn draw_notches(puppet: Pattern, panel_index: Int) -> Html {
     """
 }
 
+fn draw_guides(dashes: [Band]) -> Html {
+  if dashes.is_empty() { return "" }
+  path = dashes.map(dash => polygon(dash.corners())).join("")
+  "<path id=\"guides\" fill=\"{ink.hex()}\" d=\"{path}\"/>\n"
+}
+
 // Takes up three lines of text, from this place down.
 fn draw_caption(caption: Str, left: F64, top: F64) -> Html {
   """
@@ -110,12 +117,13 @@ pub fn draw(puppet: Pattern, panel_index: Int, piece: Piece, grown: Coat) -> Pic
   outline_path = polygon(corners)
   tracer = Tracer(piece, grown)
   patches = tracer.shapes().map(shape => draw_shape(shape, grown.colors[shape.patch]))
+  dashes = guides.dashes(panel.corners(), puppet.allowance)
   picture: Html = """
     <svg xmlns="http://www.w3.org/2000/svg" width="{width}mm" height="{height}mm" viewBox="{number(left)} {number(top)} {width} {height}">
     <title>{panel.name}</title>
     {draw_allowance(outline_path, allowance, tracer, grown.colors)}
     {draw_notches(puppet, panel_index)}
-    <path id="panel" fill="{channel_color.hex()}" d="{outline_path}"/>
+    {draw_guides(dashes)}<path id="panel" fill="{channel_color.hex()}" d="{outline_path}"/>
     <g fill-rule="evenodd">
     {patches}</g>
     {draw_caption(caption, left + page_margin, caption_top)}

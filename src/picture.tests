@@ -7,10 +7,11 @@ import ./marks
 import ./painter { Dot, Print, blank, distance_to_loop, paint, winding_number }
 import ./reader
 import ./samples { rectangle, slit }
-import ./sketches { random_sketch }
+import ./sketches { gap_from, random_comb, random_sketch }
 
 const cream = "#f4e8cf"
 const dark = "#202020"
+const guide = Dot { id: "guides", color: dark }
 
 // What a panel's picture should show. Its corners run clockwise.
 data Model { corners: List<Place>, allowance: F64, shapes: List<Shape>, colors: List<Color> }
@@ -48,7 +49,29 @@ fn Model.sources(self, place: Place) -> List<Place> {
 
 fn Model.is_inside(self, place: Place) -> Bool { winding_number(@corners, place) != 0 }
 
-// What may be at a place, apart from a notch. There's only a choice where allowances overlap.
+// How wide the guide is at a place on a side of the outline, if there should be one.
+fn Model.guide_width(self, place: Place, side: Place) -> F64? {
+  gap = gap_from(@corners, place, inward(side).scale(-1.0))
+  if gap <= 2.0 * @allowance { min(gap, 0.5) } else { none }
+}
+
+fn Model.is_on_guide(self, place: Place) -> Bool {
+  for at, corner in @corners {
+    side = @corners[(at + 1) % @corners.size] - corner
+    along = (place - corner).dot(side) / side.length_squared()
+    out = (corner - place).dot(inward(side))
+    if 0.0 <= along <= 1.0
+        and @guide_width(corner + side.scale(along), side) is some(width)
+        and 0.0 <= out <= width {
+      return true
+    }
+  }
+
+  false
+}
+
+// What may be at a place, apart from a notch. There's only a choice where allowances overlap, and
+// on a guide, which has gaps.
 fn Model.dots_for(self, place: Place) -> List<Dot> {
   if @is_inside(place) {
     return match @patches_at(place) {
@@ -62,8 +85,25 @@ fn Model.dots_for(self, place: Place) -> List<Dot> {
   if past_allowance > 0.5 { return [blank] }
   if past_allowance > 0.0 { return [Dot { id: "", color: dark }] }
   patches = @sources(place).flat_map(source => @patches_at(source))
-  if patches.is_empty() { return [Dot { id: "", color: cream }] }
-  patches.map(patch => Dot { id: "", color: @colors[patch].hex() })
+  var dots = patches.map(patch => Dot { id: "", color: @colors[patch].hex() })
+  if patches.is_empty() { dots.push(Dot { id: "", color: cream }) }
+  if @is_on_guide(place) { dots.push(guide) }
+  dots
+}
+
+// Around a corner sharper than 8 degrees, the allowance ends in nearly a half circle, which
+// rounding its two ends can move by up to 0.5 mm.
+fn Model.is_at_rim_of_needle(self, place: Place) -> Bool {
+  for at, corner in @corners {
+    before = (corner - @corners[(at - 1).floor_mod(@corners.size)]).normalize_or_zero()
+    after = (@corners[(at + 1) % @corners.size] - corner).normalize_or_zero()
+    is_needle = before.cross(after) > 0.0 and before.dot(after) < -0.99
+    if is_needle and ((place - corner).length() - @allowance).abs() < (0.015 * @allowance).sqrt() {
+      return true
+    }
+  }
+
+  false
 }
 
 // Pictures round to 0.01 mm, which can move the arc around a sharp corner by several times that.
@@ -76,6 +116,7 @@ fn Model.allows(self, dot: Dot, place: Place) -> Bool {
   is_beside_strip =
     distance < 0.015 or (not @is_inside(place) and -0.015 < @allowance - distance < blur)
   if dot.color == cream and is_beside_strip { return true }
+  if dot.color != dark and not @is_inside(place) and @is_at_rim_of_needle(place) { return true }
 
   // The inner rings find the tip of a patch that's shorter than the blur.
   for radius in [blur, blur / 3.0, blur / 10.0] {
@@ -122,6 +163,32 @@ fn expect_to_show(print: Print, model: Model) {
   expect wrong == []
 }
 
+// Walks along the guides, 0.02 mm from the sewing line or from their outer side, and measures the
+// dashes and gaps that show. It skips what's too narrow to look at.
+fn expect_dashes(print: Print, model: Model, is_outer: Bool) {
+  step = 0.25
+  var was_inked = false, length = 0.0, too_long = List<Place>()
+  for at, corner in model.corners {
+    side = model.corners[(at + 1) % model.corners.size] - corner
+    var along = step / 2.0
+    while along < side.length() - step / 2.0 {
+      place = corner + side.normalize_or_zero().scale(along)
+      along += step
+      if model.guide_width(place, side) is some(width) and width > 0.04 {
+        out = if is_outer { width - 0.02 } else { 0.02 }
+        is_inked = print.dot_at(place - inward(side).scale(out)) == guide
+        length = if is_inked == was_inked { length + step } else { 0.0 }
+        was_inked = is_inked
+        if length > 3.0 { too_long.push(place) }
+      } else {
+        length = 0.0
+      }
+    }
+  }
+
+  expect too_long == []
+}
+
 // Draws each panel, and checks it against the coat. The outlines and the allowance are the test's.
 fn expect_true_pictures(text: Str, seed: Int, outlines: [List<Place>], allowance: F64) {
   puppet = reader.read_pattern(text)
@@ -130,7 +197,9 @@ fn expect_true_pictures(text: Str, seed: Int, outlines: [List<Place>], allowance
   for index, corners in outlines {
     shapes = Tracer(sewn.pieces[index], grown).shapes()
     print = paint(draw(puppet, index, sewn.pieces[index], grown).svg)
-    expect_to_show(print, Model { corners, allowance, shapes, colors: grown.colors })
+    model = Model { corners, allowance, shapes, colors: grown.colors }
+    expect_to_show(print, model)
+    for is_outer in [false, true] { expect_dashes(print, model, is_outer) }
   }
 }
 
@@ -147,6 +216,25 @@ test "any panel's picture shows its coat, carried on through the allowance to a 
 }
 
 test "a patch that covers just 0.07 mm of a corner shows there" { expect_true_sketch(10099484) }
+
+fn expect_true_comb(seed: Int) {
+  var rng = random.new(seed)
+  allowance = [0.15, 4.0, 15.0][rng.below(3)]
+  corners = random_comb(edit rng)
+  points = (corners + [corners[0]]).map(corner => "{corner.x},{corner.y}").join(" ")
+  text = "allowance {allowance}\npanel comb patches 200\nedge all {points}"
+  expect_true_pictures(text, seed, [corners], allowance)
+}
+
+test "any narrow dart or slit shows a dashed guide, and no ink is anywhere else" (seed: Int) {
+  expect_true_comb(seed)
+}
+
+test "two sides' dashes don't add up to a long one at a hairline slit's bend" {
+  expect_true_comb(6)
+}
+
+test "the allowance goes around a needle-sharp corner" { expect_true_comb(23075361611908152) }
 
 test "neither the allowance nor a notch reaches into the panel across a narrow dart" {
   corners = [

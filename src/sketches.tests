@@ -45,7 +45,10 @@ pub fn random_comb(edit rng: random.Rng) -> List<Place> {
     width = widths[rng.below(6)]
     tip = vec2(x, 40.0)
     corners.extend([vec2(x, 0.0) + bend.scale(0.5 * rng.float()), vec2(x, 0.0) + bend, tip])
-    if rng.chance(0.5) { corners.push(tip + vec2(width * (0.5 + 0.5 * rng.float()), 0.0)) }
+    if rng.chance(0.5) {
+      corners.push(tip + vec2(width * (0.5 + 0.5 * rng.float()), 0.0))
+    }
+
     x += width
     corners.extend([vec2(x, 0.0) + bend, vec2(x, 0.0) + bend.scale(0.5 * rng.float())])
     x += widths[rng.below(4)]
