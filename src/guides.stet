@@ -119,9 +119,10 @@ fn find_bands(corners: [Point], allowance: Length) -> List<Band> {
   bands
 }
 
-// Dashes and gaps may be 3 mm long. In a hairline slit, both sides' dashes fall on one line, so a
-// gap is as long as two dashes, and the other side can't fill it.
-const max_dash = 1.2
+// A dash and its gap take at most 3 mm, so there's one that near a tip that's too thin to print. In
+// a hairline slit, both sides' dashes fall on one line, so a gap is as long as two dashes, and the
+// other side can't fill it.
+const max_dash = 1.0
 
 // Pictures round to this, so they can't show a shorter guide, or a shorter break in one.
 const least_length = 0.01

@@ -98,7 +98,7 @@ test "a curve of many points has whole dashes" {
 
   // There's half a dash at each side of the mouth.
   lengths = joined_lengths(pieces)
-  expect lengths[1..lengths.size - 1].filter(length => not (1.0 < length <= 1.2)) == []
+  expect lengths[1..lengths.size - 1].filter(length => not (0.85 < length <= 1.0)) == []
   expect wave[20..180].all(place => distance_to_ink(pieces, place) < 1.5)
 }
 
