@@ -79,21 +79,32 @@ fn cuts_for(walls: [Wall], length: F64, reach: F64) -> List<F64> {
   cuts
 }
 
+// The nearest wall within reach between each cut and the next. Walls never cross, so the one that's
+// nearest halfway is nearest all the way.
+fn nearest_walls(walls: [Wall], cuts: [F64], reach: F64) -> List<Wall?> {
+  var nearest: List<Wall?> = List.filled(cuts.size - 1, none)
+  var gaps = List.filled(cuts.size - 1, reach)
+  for wall in walls {
+    first = cuts.partition_point(x => x < wall.from.x)
+    last = cuts.partition_point(x => x <= wall.to.x) - 1
+    for at in first..last {
+      gap = wall.gap_at((cuts[at] + cuts[at + 1]) / 2.0)
+      if 0.0 < gap <= gaps[at] { (nearest[at], gaps[at]) = (wall, gap) }
+    }
+  }
+
+  nearest
+}
+
 fn bands_along(start: Point, end: Point, corners: [Point], reach: F64) -> List<Band> {
   side = Side(start, end)
   walls = side.walls(corners, reach)
   cuts = cuts_for(walls, side.length(), reach)
   direction = (end.place() - start.place()).normalize_or_zero()
   var bands = List<Band>()
-  for at in 1..cuts.size {
-    // Walls never cross, so the one that's nearest halfway between two cuts is nearest all the way.
-    (from, to) = (cuts[at - 1], cuts[at])
-    middle = (from + to) / 2.0
-    ahead =
-      walls.filter(wall => wall.from.x <= from and to <= wall.to.x and wall.gap_at(middle) > 0.0)
-    nearest = ahead.min_by(wall => wall.gap_at(middle)) else continue
-    if nearest.gap_at(middle) > reach { continue }
-
+  for at, wall in nearest_walls(walls, cuts, reach) {
+    nearest = wall else continue
+    (from, to) = (cuts[at], cuts[at + 1])
     bands.push(Band {
       from: start.place() + direction.scale(from),
       to: start.place() + direction.scale(to),
