@@ -48,18 +48,37 @@ fn Wall.crossing(self, gap: F64) -> F64? {
   @from.x + (@to.x - @from.x) * (gap - @from.y) / (@to.y - @from.y)
 }
 
+// Some sides in a row, which lie within `radius` of their first point. Passing over a far chain all
+// at once keeps an outline of many points quick.
+type Chain { points: List<Point>, radius: F64 }
+
+const sides_per_chain = 16
+
+fn chains_of(corners: [Point]) -> List<Chain> {
+  closed = corners + [corners[0]]
+  List.filled_by(corners.size.ceil_div(sides_per_chain), at => {
+    points = closed[at * sides_per_chain..].first_items(sides_per_chain + 1)
+    Chain { points, radius: to_mm(outline.path_length(points) + 1) }  // The length is rounded.
+  })
+}
+
 // The sides by which a line straight outward might enter the panel within `reach`. The outline runs
 // clockwise, so they're among those that run the other way.
-fn Side.walls(self, corners: [Point], reach: F64) -> List<Wall> {
-  var walls = List<Wall>(), to = @locate(corners[corners.size - 1])
-  for corner in corners {
-    from = @locate(corner)
-    is_opposite = max(from.x, 0.0) < min(to.x, @length())
-    if is_opposite and max(from.y, to.y) > 0.0 and min(from.y, to.y) <= reach {
-      walls.push(Wall { from, to })
-    }
+fn Side.walls(self, chains: [Chain], reach: F64) -> List<Wall> {
+  var walls = List<Wall>()
+  for Chain { points, radius } in chains {
+    var to = @locate(points[0])
+    if not (-radius < to.x < @length() + radius and -radius < to.y < reach + radius) { continue }
 
-    to = from
+    for point in points[1..] {
+      from = @locate(point)
+      is_opposite = max(from.x, 0.0) < min(to.x, @length())
+      if is_opposite and max(from.y, to.y) > 0.0 and min(from.y, to.y) <= reach {
+        walls.push(Wall { from, to })
+      }
+
+      to = from
+    }
   }
 
   walls
@@ -96,9 +115,9 @@ fn nearest_walls(walls: [Wall], cuts: [F64], reach: F64) -> List<Wall?> {
   nearest
 }
 
-fn bands_along(start: Point, end: Point, corners: [Point], reach: F64) -> List<Band> {
+fn bands_along(start: Point, end: Point, chains: [Chain], reach: F64) -> List<Band> {
   side = Side(start, end)
-  walls = side.walls(corners, reach)
+  walls = side.walls(chains, reach)
   cuts = cuts_for(walls, side.length(), reach)
   direction = (end.place() - start.place()).normalize_or_zero()
   var bands = List<Band>()
@@ -120,11 +139,10 @@ fn bands_along(start: Point, end: Point, corners: [Point], reach: F64) -> List<B
 // The parts of a clockwise outline from which a line straight outward meets the panel again within
 // two allowances, in order.
 fn find_bands(corners: [Point], allowance: Length) -> List<Band> {
+  chains = chains_of(corners)
   var bands = List<Band>()
   for at, start in corners {
-    bands.append(
-      bands_along(start, corners[(at + 1) % corners.size], corners, to_mm(2 * allowance))
-    )
+    bands.append(bands_along(start, corners[(at + 1) % corners.size], chains, to_mm(2 * allowance)))
   }
 
   bands

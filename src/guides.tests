@@ -58,6 +58,18 @@ test "a slit of exactly two allowances is marked, and one that's any wider isn't
   expect find_bands(outline_of("0,0 40,0 40,50 60.001,50 60.001,0 99,0 99,90 0,90"), 10_000) == []
 }
 
+test "a slit is marked all along, however many points it's drawn with" {
+  corners = outline_of("0,0 40,0 40,50 70,50 70,0 100,0 100,90 0,90")
+  steps = each(2, 10, 100)
+  fine = List.filled_by(corners.size * steps, at => {
+    (a, b) = (corners[at / steps], corners[(at / steps + 1) % corners.size])
+    step = at % steps
+    Point { x: a.x + (b.x - a.x) * step / steps, y: a.y + (b.y - a.y) * step / steps }
+  })
+
+  expect guided_length(fine, 15_000) == 100.0 and guided_length(slanted(fine), 15_000) == 100.0
+}
+
 test "an inside corner is marked only if it's under 90 degrees" {
   square = outline_of("0,0 50,0 50,50 100,50 100,100 0,100")
   expect find_bands(square, 15_000) == [] and find_bands(slanted(square), 15_000) == []
