@@ -92,7 +92,7 @@ fn turned_around(edges: [Edge]) -> List<Edge> {
 
 // The edges may be given in either direction around the panel.
 pub fn Panel.new(name: Str, edges: [Edge], patch_size: PatchSize, areas: [Area]) -> Panel {
-  // Every other area is kept, in its order.
+  // All the areas that aren't covered are kept, in order.
   claim if succeeds {
     result.areas
       == range_list(0, areas.size).filter(at => not is_covered(areas, at)).map(at => areas[at])
