@@ -1,5 +1,8 @@
 # Notes
 
+## Open questions
+- May a seam between kept panels creep by 0.4 mm at each of several fittings? Each step is within 0.5 mm of the pattern before, but the printed patches would end up farther apart than rule 11 allows. So for now a point must also be within 0.5 mm of the partner that it had when the later of the two pictures was drawn, or the second panel is `resewn`.
+
 ## Rules that must always hold
 1. A patch that reaches a seam carries on at the same place on the other side, as the same patch, in the same color.
 2. Every point inside a panel belongs to one patch or to a channel. Nothing is left blank, and no two patches overlap or touch.
@@ -7,9 +10,12 @@
 4. Patches cross only where the cloth is sewn, and never jump a slit or an open edge.
 5. Patches come out at the size that was asked for in each area.
 6. A picture has its panel's true shape and size, and the same pattern and seed always give the same pictures, so a spoiled panel can be printed again. A pattern with no covered area keeps its coat and code from version to version.
-7. A pattern that's refused writes no pictures.
+7. If any pattern of a run is refused, no pictures are written.
 8. A guide runs along each part of the sewing line from which a line straight outward meets the same panel again within two allowances, exactly two included, and nowhere else. No ink shows inside a panel.
 9. Deleting a covered area's valid line never changes a pattern's output or pictures.
+10. A kept panel's picture never changes, through any number of refits.
+11. Rules 1 and 2 hold in a refit, with two limits. Between two kept panels, patches meet to within 0.5 mm. Where separate points of kept cloth are sewn into one, they may fail to meet within a tenth of a patch of it.
+12. The same patterns and seed always give the same refit.
 
 ## Other rules
 - Ease is a length in millimeters. Edges that differ by exactly the ease are accepted. Coordinates and lengths are rounded to 0.001 mm, and no number may be over a kilometer.
@@ -25,4 +31,7 @@
 - A program that smooths edges as it draws an SVG, as Chromium does, shows a pale line one pixel wide along the sewing line. That's acceptable.
 - A coat of more than about 10,000 patches, which takes over a minute and some 3 GB, is refused, since a patch size in the wrong unit would otherwise fill the memory. The count is an estimate, and includes the hidden patches of an area that isn't covered. `--max-patches` raises the limit.
 - The seed is 1 unless it's given.
-- Each picture is saved whole, and replaces any of the same name, but never the pattern. Other files in the folder are left alone. A run that stops partway may leave pictures of two coats, which their codes tell apart.
+- Each picture is saved whole, and replaces any of the same name, but never one of the patterns. Other files in the folder are left alone. A run that stops partway may leave pictures of two coats, which their codes tell apart.
+- In a refit, the 0.5 mm is measured along the earlier partner's own sewing line, from both sides of the seam, and exactly 0.5 mm is accepted. A seam that takes in any length of a kept edge that was open, or was sewn to another panel, doesn't meet.
+- A refit matches panels by their exact names. One that comes back after a fitting without it is `new`.
+- Patterns are read oldest first, and only the first that's refused is reported.
