@@ -30,13 +30,26 @@ fn draw_shape(shape: Shape, color: Color) -> Html {
   "<path id=\"patch-{shape.patch + 1}\" fill=\"{color.hex()}\" d=\"{path}\"/>\n"
 }
 
+fn arc_to(end: Place, radius: F64) -> Text {
+  "A{number(radius)},{number(radius)} 0 0 1 {pair(end)}"
+}
+
+// Around a sharper corner than this, the allowance is drawn as two arcs. One would be nearly a half
+// circle, whose middle moves a long way when its ends are rounded.
+const needle_degrees = 8.0
+
 // The part of the seam allowance that's straight out from a stretch, and around its corner.
 fn strip(stretch: Stretch, allowance: F64) -> Text {
   Stretch { from, to, outward, next_outward } = stretch
   out = outward.scale(allowance)
   var path = "M{pair(to)} {pair(from)} {pair(from + out)} {pair(to + out)}"
   if next_outward is some(next) {
-    path.add("A{number(allowance)},{number(allowance)} 0 0 1 {pair(to + next.scale(allowance))}")
+    if outward.dot(next) < -needle_degrees.to_radians().cos() {
+      ahead = (outward - next).perpendicular().normalize_or_zero()
+      path.add(arc_to(to + ahead.scale(allowance), allowance))
+    }
+
+    path.add(arc_to(to + next.scale(allowance), allowance))
   }
 
   path + "Z"

@@ -91,21 +91,6 @@ fn Model.dots_for(self, place: Place) -> List<Dot> {
   dots
 }
 
-// Around a corner sharper than 8 degrees, the allowance ends in nearly a half circle, which
-// rounding its two ends can move by up to 0.5 mm.
-fn Model.is_at_rim_of_needle(self, place: Place) -> Bool {
-  for at, corner in @corners {
-    before = (corner - @corners[(at - 1).floor_mod(@corners.size)]).normalize_or_zero()
-    after = (@corners[(at + 1) % @corners.size] - corner).normalize_or_zero()
-    is_needle = before.cross(after) > 0.0 and before.dot(after) < -0.99
-    if is_needle and ((place - corner).length() - @allowance).abs() < (0.015 * @allowance).sqrt() {
-      return true
-    }
-  }
-
-  false
-}
-
 // Pictures round to 0.01 mm, which can move the arc around a sharp corner by several times that.
 fn Model.allows(self, dot: Dot, place: Place) -> Bool {
   if @dots_for(place).has(dot) { return true }
@@ -116,7 +101,6 @@ fn Model.allows(self, dot: Dot, place: Place) -> Bool {
   is_beside_strip =
     distance < 0.015 or (not @is_inside(place) and -0.015 < @allowance - distance < blur)
   if dot.color == cream and is_beside_strip { return true }
-  if dot.color != dark and not @is_inside(place) and @is_at_rim_of_needle(place) { return true }
 
   // The inner rings find the tip of a patch that's shorter than the blur.
   for radius in [blur, blur / 3.0, blur / 10.0] {
@@ -235,6 +219,26 @@ test "two sides' dashes don't add up to a long one at a hairline slit's bend" {
 }
 
 test "the allowance goes around a needle-sharp corner" { expect_true_comb(23075361611908152) }
+
+test "around a needle, the allowance's color ends within 0.1 mm of the cutting line" {
+  (a, b) = each(
+    (vec2(-252.0, -163.0), vec2(-253.0, -161.0)),
+    (vec2(-200.0, 31.0), vec2(-200.0, 58.0)),
+    (vec2(-2000.0, 0.0), vec2(-2000.0, 0.001)),
+  )
+  allowance = each(4.0, 15.0, 15.875)
+  edge = "edge all 0,0 {a.x},{a.y} {b.x},{b.y} 0,0"
+  print = print_of("allowance {allowance}\npanel a patches 9000\n{edge}")
+  ahead = (a + b).normalize_or_zero().scale(-1.0)
+  color = print.dot_at(ahead).color
+  expect color != cream and color != dark
+  for step in -15..=15 {
+    angle = F64(step) / 10.0
+    out = ahead.rotate(vec2(angle.cos(), angle.sin()))
+    expect print.dot_at(out.scale(allowance - 0.1)).color == color
+    expect print.dot_at(out.scale(allowance + 0.1)).color == dark
+  }
+}
 
 test "neither the allowance nor a notch reaches into the panel across a narrow dart" {
   corners = [

@@ -92,6 +92,11 @@ pub data Stretch {
 // Two sides of the rim whose directions differ by less than this many radians are in line.
 const least_bend = 1e-6
 
+// At the tip of a needle the two sides are nearly in line too, but run opposite ways.
+fn juts_out(outward: Place, next_outward: Place) -> Bool {
+  outward.cross(next_outward) > if outward.dot(next_outward) < 0.0 { 0.0 } else { least_bend }
+}
+
 fn Tracer.outward(self, side: Int) -> Place {
   (@mesh.places[@mesh.starts[side]] - @mesh.places[@mesh.end(side)]).perpendicular()
     .normalize_or_zero()
@@ -124,7 +129,7 @@ pub fn Tracer.stretches(self) -> Map<Int, List<Stretch>> {
     var stretch = copy whole
     if not @starts_in(side, patch) { stretch.from = @crossing(side, patch) }
     next_outward = @outward(@mesh.rim_sides[end])
-    if whole.outward.cross(next_outward) > least_bend { stretch.next_outward = next_outward }
+    if juts_out(whole.outward, next_outward) { stretch.next_outward = next_outward }
     extend_rim(edit by_patch.get_or_insert(patch, []), stretch)
   }
 
