@@ -89,7 +89,7 @@ pub fn path_length(points: [Point]) -> Int {
   Int((total + picometers_per_micrometer / 2) / picometers_per_micrometer)
 }
 
-fn is_on_segment(point: Point, a: Point, b: Point) -> Bool {
+pub fn is_on_segment(point: Point, a: Point, b: Point) -> Bool {
   turn(a, b, point) == 0
     and min(a.x, b.x) <= point.x <= max(a.x, b.x)
     and min(a.y, b.y) <= point.y <= max(a.y, b.y)
