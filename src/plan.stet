@@ -1,0 +1,105 @@
+// Decides which printed panels an altered pattern can keep. It looks only at the patterns.
+import ./joins { Join, SewnEdge, joins_of }
+import ./panel { Panel }
+import ./pattern { Pattern, Seam }
+import ./sewing_line { SewingLine }
+
+pub type Status = kept | new | changed | resewn
+
+// Fittings are numbered from 0, so the first refit is fitting 1.
+pub type Plan {
+  pub readonly puppet: Pattern,
+  // These two are in the order of the panels.
+  pub readonly statuses: List<Status>,
+  drawn_in: List<Size>,
+  // The panels of the pattern before that are gone.
+  pub readonly unused: List<Text>,
+  // The seams of every fitting, up to this one.
+  history: List<List<Join>>,
+}
+
+pub fn Plan.new(puppet: Pattern) -> Plan {
+  Plan {
+    puppet,
+    statuses: puppet.panels.map(_ => Status.new),
+    drawn_in: puppet.panels.map(_ => 0),
+    unused: [],
+    history: [joins_of(puppet)],
+  }
+}
+
+pub fn Plan.number(self) -> Size { @history.size - 1 }
+
+fn compare(panel: Panel, earlier_panels: [Panel]) -> Status {
+  earlier = earlier_panels.first_where(each => each.name == panel.name) else return :new
+  is_same = SewingLine(panel).bends == SewingLine(earlier).bends
+    and panel.patch_size == earlier.patch_size
+    and panel.areas == earlier.areas
+  if is_same { :kept } else { :changed }
+}
+
+// `meets` says of each seam whether its panels' printed pictures would meet there.
+fn resew(take statuses: List<Status>, seams: [Seam], meets: [Bool]) -> List<Status> {
+  for at, seam in seams {
+    if statuses[seam.first.panel] is :kept
+        and statuses[seam.second.panel] is :kept
+        and not meets[at] {
+      statuses[seam.second.panel] = :resewn
+    }
+  }
+
+  statuses
+}
+
+// The fitting that a panel's picture is from.
+fn Plan.first_drawn(self, name: Str) -> Size {
+  @drawn_in[@puppet.panels.find_where(panel => panel.name == name) else panic("the panel was kept")]
+}
+
+// Two pictures were made to meet when the later one was drawn. Looking back to then keeps small
+// slips at several fittings from adding up.
+fn Plan.still_meets(self, join: Join) -> Bool {
+  drawn = max(@first_drawn(join.first.panel), @first_drawn(join.second.panel))
+  join.meets_as_in(@history[@number()]) and join.meets_as_in(@history[drawn])
+}
+
+pub fn Plan.next(self, puppet: Pattern) -> Plan uses nothing {
+  compared = puppet.panels.map(panel => compare(panel, @puppet.panels))
+  sewn = joins_of(puppet)
+  meets = List.filled_by(sewn.size, at => {
+    Seam { first, second, .. } = puppet.seams[at]
+    compared[first.panel] is :kept and compared[second.panel] is :kept and @still_meets(sewn[at])
+  })
+
+  statuses = resew(compared, puppet.seams, meets)
+  drawn_in: List<Size> = List.filled_by(statuses.size, at => {
+    if statuses[at] is :kept { @first_drawn(puppet.panels[at].name) } else { @history.size }
+  })
+
+  unused = @puppet.panels
+    .map(panel => copy panel.name)
+    .filter(name => not puppet.panels.any(panel => panel.name == name))
+  Plan { puppet, statuses, drawn_in, unused, history: @history + [sewn] }
+}
+
+// A picture has notches on the edges that were sewn when it was drawn.
+fn Plan.has_notches(self, edge: SewnEdge) -> Bool {
+  @history[@first_drawn(edge.panel)].any(join => join.first == edge or join.second == edge)
+}
+
+// The kept edges that are sewn to a panel to print, and have no notches to match it.
+pub fn Plan.edges_to_notch(self) -> List<Text> {
+  var names = List<Text>()
+  for at, Seam { first, second, .. } in @puppet.seams {
+    join = @history[@number()][at]
+    for (side, edge, other) in [(first, join.first, second), (second, join.second, first)] {
+      if @statuses[side.panel] is :kept
+          and @statuses[other.panel] is not :kept
+          and not @has_notches(edge) {
+        names.push(side.name)
+      }
+    }
+  }
+
+  names
+}
