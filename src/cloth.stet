@@ -4,30 +4,62 @@
 import graph
 import ./mesh { Mesh, RimPoint }
 import ./pattern { Pattern, Seam }
+import ./rim { Profile, Rim, Sample }
 import ./stitches { Stitch, Track }
 
 // A panel's mesh, and the spot for each of its vertices.
 pub data Piece { mesh: Mesh, spots: List<Int> }
 
-// The pieces are in the order of the pattern's panels.
-pub type Cloth { pub readonly pieces: List<Piece>, pub readonly spot_count: Int }
+// A spot that's sewn to a kept panel, and what that panel shows there.
+pub data Pin { spot: Int, sample: Sample }
+
+pub type Cloth {
+  // In the order of the pattern's panels. A kept panel has none.
+  pub readonly pieces: List<Piece>,
+  pub readonly spot_count: Int,
+  // The pins along each seam between a kept panel and a piece.
+  pub readonly pins: List<List<Pin>>,
+}
+
+// A seam that has a piece on its second side. If its first is kept, `printed` is the coat along it.
+type LiveSeam { seam: Seam, printed: Profile? }
+
+fn live_seams(pattern: Pattern, kept: Map<Int, Rim>) -> List<LiveSeam> {
+  var found = List<LiveSeam>()
+  for written in pattern.seams {
+    var seam = copy written
+    if kept.has(seam.second.panel) { swap(edit seam.first, edit seam.second) }
+    if kept.has(seam.second.panel) { continue }
+    printed = kept.get(seam.first.panel)?.along(pattern.edge(seam.first))
+    found.push(LiveSeam { seam, printed })
+  }
+
+  found
+}
 
 // Both panels' edges run clockwise, so with the printed sides out they pass each other in opposite
 // directions.
-fn sew_seam(pattern: Pattern, seam: Seam, max_stitches: Int) -> List<Stitch> {
+fn sew_seam(pattern: Pattern, live: LiveSeam, max_stitches: Int) -> List<Stitch> {
+  seam = live.seam
   stitches.sew(
     Track(pattern.panels[seam.first.panel], pattern.edge(seam.first).points),
     Track(pattern.panels[seam.second.panel], pattern.edge(seam.second).points.reversed()),
     max_stitches,
+    live.printed?.stops else [],
   )
 }
 
 // Lists each edge's stitches, by its panel's index and its own. They run clockwise, and `first` is
 // their point on that edge. An open edge is treated as if it faced itself.
-fn stitch_edges(pattern: Pattern, max_stitches: Int) -> Map<(Int, Int), List<Stitch>> {
+fn stitch_edges(
+  pattern: Pattern,
+  seams: [LiveSeam],
+  max_stitches: Int,
+) -> Map<(Int, Int), List<Stitch>> {
   var by_edge = Map<(Int, Int), List<Stitch>>(), room = max_stitches
-  for seam in pattern.seams {
-    sewn = sew_seam(pattern, seam, room)
+  for live in seams {
+    seam = live.seam
+    sewn = sew_seam(pattern, live, room)
     room -= sewn.size
     by_edge[(seam.second.panel, seam.second.edge)] = sewn.reversed().map(stitch => stitch.flipped())
     by_edge[(seam.first.panel, seam.first.edge)] = sewn
@@ -111,13 +143,17 @@ fn assign_spots(vertex_count: Size, joins: [(Size, Size)]) -> List<Int> {
   spots
 }
 
-// Fails with TooManyVertices if the meshes would need more than `max_vertices` between them.
-pub fn Cloth.new(pattern: Pattern, max_vertices: Int) -> Cloth uses nothing {
-  stitches_by_edge = stitch_edges(pattern, max_vertices)
+// Fails with TooManyVertices if the meshes would need more than `max_vertices` between them. `kept`
+// has the rims of the panels that are already printed, by their indexes.
+pub fn Cloth.new(pattern: Pattern, max_vertices: Int, kept: Map<Int, Rim> = Map()) -> Cloth
+    uses nothing {
+  seams = live_seams(pattern, kept)
+  stitches_by_edge = stitch_edges(pattern, seams, max_vertices)
 
   // Here the vertices of all the meshes are counted in one sequence.
   var meshes = List<Mesh>(), vertex_count = 0, vertices_by_edge = Map<(Int, Int), List<Int>>()
   for panel_index, panel in pattern.panels {
+    if kept.has(panel_index) { continue }
     var rim = List<Stitch>()
     for edge_index in 0..panel.edges.size {
       along = stitches_by_edge[(panel_index, edge_index)]
@@ -139,9 +175,16 @@ pub fn Cloth.new(pattern: Pattern, max_vertices: Int) -> Cloth uses nothing {
     meshes.push(panel_mesh)
   }
 
-  var joins = List<(Size, Size)>()
-  for seam in pattern.seams {
-    facing = vertices_by_edge[(seam.second.panel, seam.second.edge)].reversed()
+  var joins = List<(Size, Size)>(), pinned = List<List<(Int, Sample)>>()
+  for LiveSeam { seam, printed } in seams {
+    second = (seam.second.panel, seam.second.edge)
+    if printed is some(profile) {
+      (vertices, along) = (vertices_by_edge[second], stitches_by_edge[second])
+      pinned.push(List.filled_by(along.size, at => (vertices[at], profile.at(along[at].fraction))))
+      continue
+    }
+
+    facing = vertices_by_edge[second].reversed()
     for at, vertex in vertices_by_edge[(seam.first.panel, seam.first.edge)] {
       joins.push((vertex, facing[at]))
     }
@@ -155,5 +198,6 @@ pub fn Cloth.new(pattern: Pattern, max_vertices: Int) -> Cloth uses nothing {
     start = end
   }
 
-  Cloth { pieces, spot_count: 1 + (spots.max() else panic("a pattern has a panel")) }
+  pins = pinned.map(along => along.map(((vertex, sample)) => Pin { spot: spots[vertex], sample }))
+  Cloth { pieces, spot_count: spots.max().map(last => last + 1) else 0, pins }
 }

@@ -1,5 +1,6 @@
 import random
 import vectors { vec2 }
+import ./marks { Mark }
 import ./reader
 import ./samples { rectangle, slit }
 import ./sketches { Site, random_sketch }
@@ -115,5 +116,28 @@ test "whatever a panel's areas, no side of its mesh spans more than a part of a 
     }
 
     expect most_patches_crossed < 0.4
+  }
+}
+
+test "a seam to a kept panel is pinned at each vertex that the panel had, and blended between" {
+  printed = reader.read_pattern(rectangle("a", 20, 40, 900)).panels[0]
+  places = [(0, 0), (20, 0), (20, 40), (0, 40), (0, 7)].map(((x, y)) => vec2(F64(x), F64(y)))
+  mark = Mark { patch: 0, lead: 0, margin: 1 }
+  samples = places.map(place => Sample { mark, distance: place.y - place.x })
+  kept = Map.of_pairs([(0, Rim(printed, places, samples))])
+
+  // The kept edge now runs past the place where its rim starts.
+  text = """
+    panel a patches 900
+    edge bent 0,30 0,0 10,0
+    edge rest 10,0 20,0 20,40 0,40 0,30
+    {rectangle("b", 80, 10, 100)}seam s {each("a.bent b.top", "b.top a.bent")} ease 40
+    """
+  cloth = Cloth(reader.read_pattern(text), 100_000, kept)
+  ([b], [pins]) = (cloth.pieces, cloth.pins) else panic("one piece and one seam")
+  expect pins.size == b.mesh.places.count(place => place.y == 0.0)
+  expect pins.any(pin => pin.spot == b.spot_at(34.0, 0.0))
+  for pin in pins {
+    expect (pin.sample.distance - (b.mesh.places[pin.spot].x / 2.0 - 10.0)).abs() < 1e-9
   }
 }

@@ -47,6 +47,21 @@ pub fn Mark.owner(self) -> Size? {
   if @lead > @margin { @patch } else { none }
 }
 
+fn mix_whole(from: Int, to: Int, share: F64) -> Int {
+  from + ((share * F64(to - from)).round().to_int() else panic("a share is from 0 to 1"))
+}
+
+// The mark that's part of the way to another. It blends the levels of both their patches, so
+// putting it between the two moves no border.
+pub fn Mark.mix(self, other: Mark, share: F64) -> Mark {
+  lead = mix_whole(@lead, if other.patch == @patch { other.lead } else { -other.lead }, share)
+  Mark {
+    patch: if lead < 0 { other.patch } else { @patch },
+    lead: lead.abs(),
+    margin: mix_whole(@margin, other.margin, share),
+  }
+}
+
 // No place in a triangle is inside or on the border of two patches, so there's always some channel
 // between them. The weights say where the place is.
 pub proof fn patches_never_touch(marks: [Mark; 3], weights: [Size; 3], one: Size, other: Size) {

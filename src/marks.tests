@@ -20,3 +20,16 @@ test "a spot is channel where two patches nearly tie, and sooner where three do"
   expect race_of([600_000, 500_000, 600_000]).mark(80_000)?.owner() is none
   expect race_of([500_000]).mark(80_000)?.owner() == 0
 }
+
+test "a mix of two marks has the blend of their levels, for either's patch" (
+  one: Mark,
+  other: Mark,
+) {
+  (from, to) = (Mark { ..one, patch: 0 }, Mark { ..other, patch: each(0, 1) })
+  for tenths in 0..=10 {
+    for patch in [from.patch, to.patch] {
+      blended = (10 - tenths) * from.level(patch) + tenths * to.level(patch)
+      expect (10 * from.mix(to, F64(tenths) / 10.0).level(patch) - blended).abs() <= 10
+    }
+  }
+}

@@ -3,6 +3,7 @@
 import ./mesh { RimPoint, TooManyVertices }
 import ./outline { Place, Point, to_mm }
 import ./panel { Panel }
+import ./sewing_line
 
 // How many of the mesh's longest sides it takes to cross a patch.
 pub const sides_per_patch = 20.0
@@ -50,19 +51,25 @@ fn Track.before_corner(self, next: Int, fraction: F64) -> RimPoint {
   RimPoint { place: @points[next - 1].place().mix(@points[next].place(), share) }
 }
 
-// Two points that are one once the seam is sewn.
-pub data Stitch { first: RimPoint, second: RimPoint, spacing: F64 }
+// Two points that are one once the seam is sewn. `fraction` says how far along the tracks they are.
+pub data Stitch { first: RimPoint, second: RimPoint, fraction: F64, spacing: F64 }
 
 pub fn Stitch.flipped(self) -> Stitch { Stitch { ..self, first: @second, second: @first } }
 
 type Needle { first: Track, second: Track, max_stitches: Int, stitches: List<Stitch> = [] }
 
-fn Needle.stitch(self, first: RimPoint, second: RimPoint) -> Stitch {
+fn Needle.stitch(self, first: RimPoint, second: RimPoint, fraction: F64) -> Stitch {
   spacing = min(spacing_at(@first.panel, first.place), spacing_at(@second.panel, second.place))
-  Stitch { first, second, spacing }
+  Stitch { first, second, fraction, spacing }
 }
 
-fn halfway(a: RimPoint, b: RimPoint) -> RimPoint { RimPoint { place: a.place.mix(b.place, 0.5) } }
+fn Needle.between(self, start: Stitch, end: Stitch, share: F64) -> Stitch {
+  @stitch(
+    RimPoint { place: start.first.place.mix(end.first.place, share) },
+    RimPoint { place: start.second.place.mix(end.second.place, share) },
+    start.fraction + share * (end.fraction - start.fraction),
+  )
+}
 
 // Sews straight on to `end`, with as many stitches on the way as the finer side needs.
 fn Needle.sew_to(edit self, end: Stitch) {
@@ -73,7 +80,7 @@ fn Needle.sew_to(edit self, end: Stitch) {
       (end.second.place - start.second.place).length(),
     )
     if gap > min(start.spacing, end.spacing) {
-      @sew_to(@stitch(halfway(start.first, end.first), halfway(start.second, end.second)))
+      @sew_to(@between(start, end, 0.5))
       return @sew_to(end)
     }
   }
@@ -81,8 +88,19 @@ fn Needle.sew_to(edit self, end: Stitch) {
   @stitches.push(end)
 }
 
-// Returns the stitches from the start of both tracks to their end. Each corner of either has one.
-pub fn sew(first: Track, second: Track, max_stitches: Int) -> List<Stitch> {
+// Sews to each of the stops that come before `end`.
+fn Needle.sew_stops(edit self, stops: [F64], end: Stitch) {
+  start = @stitches.last() else return
+  rounding = sewing_line.rounding / min(@first.length, @second.length)
+  for stop in stops[stops.partition_point(each => each <= start.fraction + rounding)..] {
+    if stop >= end.fraction - rounding { return }
+    @sew_to(@between(start, end, (stop - start.fraction) / (end.fraction - start.fraction)))
+  }
+}
+
+// Returns the stitches from the start of both tracks to their end. Each corner of either has one,
+// and so does each of the `stops`, which are rising fractions.
+pub fn sew(first: Track, second: Track, max_stitches: Int, stops: [F64] = []) -> List<Stitch> {
   // Corners that are this near to facing each other share a stitch. It's less than half of the
   // micrometer that separates two corners of one edge, so no corner has two partners.
   tolerance = 0.0004 / max(first.length, second.length)
@@ -97,7 +115,10 @@ pub fn sew(first: Track, second: Track, max_stitches: Int) -> List<Stitch> {
       on_first = first.before_corner(next_first, along_second)
     }
 
-    needle.sew_to(needle.stitch(on_first, on_second))
+    fraction = if on_first.corner is none { along_second } else { along_first }
+    stitch = needle.stitch(on_first, on_second, fraction)
+    needle.sew_stops(stops, stitch)
+    needle.sew_to(stitch)
     if on_first.corner is not none { next_first += 1 }
     if on_second.corner is not none { next_second += 1 }
   }

@@ -1,0 +1,58 @@
+// What a printed panel shows along its sewing line, which a panel that's sewn to it has to match.
+import ./marks { Mark }
+import ./outline { Place }
+import ./panel { Edge, Panel }
+import ./sewing_line { SewingLine, rounding }
+
+// The coat at one place. `distance` is how many patches the mark's patch had grown to get there.
+pub data Sample { mark: Mark, distance: F64 }
+
+fn Sample.mix(self, other: Sample, share: F64) -> Sample {
+  Sample {
+    mark: @mark.mix(other.mark, share),
+    distance: @distance + share * (other.distance - @distance),
+  }
+}
+
+// The coat along a line, which changes evenly from each of its rising `stops` to the next.
+pub type Profile { pub readonly stops: List<F64>, samples: List<Sample> }
+
+pub fn Profile.at(self, stop: F64) -> Sample {
+  next = 1 + @stops[1..@stops.size - 1].partition_point(each => each <= stop)
+  share = (stop - @stops[next - 1]) / (@stops[next] - @stops[next - 1])
+  @samples[next - 1].mix(@samples[next], share)
+}
+
+// The stops of `lap` are millimeters from its first vertex, whose position is `start`.
+pub type Rim { line: SewingLine, start: F64, lap: Profile }
+
+// The places are the vertices on the rim of the panel's mesh, and each has a sample.
+pub fn Rim.new(panel: Panel, places: [Place], samples: [Sample]) -> Rim {
+  var stops: List<F64> = [0.0]
+  for at, place in places {
+    stops.push(stops[at] + (places[(at + 1) % places.size] - place).length())
+  }
+
+  line = SewingLine(panel)
+  start = line.position_of(panel.edges[0].start())
+  Rim { line, start, lap: Profile { stops, samples: samples + [samples[0]] } }
+}
+
+// The coat along an edge of any pattern that keeps this panel. The stops are fractions of the edge.
+pub fn Rim.along(self, edge: Edge) -> Profile {
+  span = @line.span_of(edge)
+  from = sewing_line.within_lap(span.start - @start, span.perimeter)
+  var stops: List<F64> = [0.0], samples: List<Sample> = [@lap.at(from)]
+  for offset in [-from, span.perimeter - from] {
+    for at in 1..@lap.stops.size {
+      distance = @lap.stops[at] + offset
+      if rounding < distance < span.length - rounding {
+        stops.push(distance / span.length)
+        samples.push(@lap.samples[at])
+      }
+    }
+  }
+
+  last = @lap.at(sewing_line.within_lap(from + span.length, span.perimeter))
+  Profile { stops: stops + [1.0], samples: samples + [last] }
+}
