@@ -1,14 +1,19 @@
 // Scatters patch centers over the sewn cloth, grows them, and gives each patch its color.
 import random
 import splitmix
+import ./arrivals
 import ./cloth { Cloth }
-import ./growth { Ground, Grower }
+import ./growth { Ground, Grower, Reached }
 import ./marks { Distance, Mark, Race, one_patch }
 import ./panel { Panel }
+import ./rim { Sample }
 
 // No center is put nearer than this to another, and no spot is farther from one. At this spacing, a
 // patch and its share of the channels cover about a square of the patch size.
 const center_spacing = 830_000
+
+// A center that would crowd the patches of a kept panel is only put this far from any other.
+const crowded_spacing = 1_100_000
 
 const channel_width = 0.09
 
@@ -39,7 +44,17 @@ fn random_color(edit rng: random.Rng) -> Color {
 
 // There's a mark for each spot of the cloth, and a color for each patch. `code` tells this coat
 // from others, since panels only match if they're from the same one.
-pub data Coat { marks: List<Mark>, colors: List<Color>, code: Text }
+pub data Coat {
+  marks: List<Mark>,
+  colors: List<Color>,
+  code: Text,
+  // How far each spot is from its nearest patch's center.
+  distances: List<Distance> = [],
+}
+
+pub fn Coat.sample(self, spot: Int) -> Sample {
+  Sample { mark: @marks[spot], distance: F64(@distances[spot]) / F64(one_patch) }
+}
 
 fn code_for(spot_marks: [Mark]) -> Text {
   var hash: u64 = 0
@@ -51,9 +66,17 @@ fn to_distance(patches: F64) -> Distance {
   Distance((patches * F64(one_patch)).to_int() else panic("a distance is within the reach"))
 }
 
-// Nothing but the seed may vary a coat, or a spoiled panel couldn't be printed again.
-pub fn Coat.new(panels: [Panel], sewn: Cloth, seed: Int) -> Coat uses nothing {
-  var rng = random.new(seed)
+fn enter_races(edit races: [Race], patch: Size, grown: [Reached]) {
+  for reached in grown {
+    races[reached.spot].enter(patch, to_distance(reached.distance))
+  }
+}
+
+// Nothing but the seed may vary a coat, or a spoiled panel couldn't be printed again. In a refit,
+// `colors` has those of the earlier fittings' patches, and new patches are numbered after them.
+pub fn Coat.new(panels: [Panel], sewn: Cloth, seed: Int, take colors: List<Color> = []) -> Coat
+    uses nothing {
+  var rng = random.new(i128(seed) + (i128(colors.size) << 64))
   var ground = Ground(panels, sewn)
   ground.stretch(ground.noise(16, edit rng).map(bump => 1.0 + waviness * bump))
   widths = ground.noise(5, edit rng).map(bump => channel_width * (1.0 + raggedness * bump))
@@ -62,22 +85,36 @@ pub fn Coat.new(panels: [Panel], sewn: Cloth, seed: Int) -> Coat uses nothing {
   rng.shuffle(edit candidates)
 
   // Each patch grows past any border that it can have, to show its neighbors how near it is.
-  reach = F64(center_spacing + marks.max_lead) / F64(one_patch)
+  widest = if sewn.pins.is_empty() { center_spacing } else { crowded_spacing }
+  reach = F64(widest + marks.max_lead) / F64(one_patch)
   var grower = Grower(ground)
   var races = List.filled(sewn.spot_count, Race.new())
-  var colors = List<Color>()
-  for center in candidates {
-    if races[center].first <= center_spacing { continue }
-    for reached in grower.grow(center, reach) {
-      races[reached.spot].enter(colors.size, to_distance(reached.distance))
-    }
-
-    colors.push(random_color(edit rng))
+  for arrival in arrivals.find(sewn.pins) {
+    enter_races(edit races, arrival.patch, grower.grow_from(arrival.sources, reach))
   }
 
-  spot_marks = List.filled_by(races.size, spot => {
+  crowded = arrivals.crowded_spots(sewn.pins, edit grower)
+  for (spacing, is_crowded) in [(center_spacing, false), (crowded_spacing, true)] {
+    for center in candidates {
+      if races[center].first <= spacing or crowded.has(center) != is_crowded { continue }
+      enter_races(edit races, colors.size, grower.grow(center, reach))
+      colors.push(random_color(edit rng))
+    }
+  }
+
+  var spot_marks = List.filled_by(races.size, spot => {
     races[spot].mark(to_distance(widths[spot])) else panic("every spot was a candidate")
   })
 
-  Coat { marks: spot_marks, colors, code: code_for(spot_marks) }
+  // Where separate points of kept cloth are sewn to one spot, it can only match the last of them.
+  for along in sewn.pins {
+    for pin in along { spot_marks[pin.spot] = pin.sample.mark }
+  }
+
+  Coat {
+    marks: spot_marks,
+    colors,
+    code: code_for(spot_marks),
+    distances: races.map(race => race.first),
+  }
 }

@@ -120,9 +120,19 @@ fn Grower.distance_over(self, triangle: Triangle, from: Int, to: Int) -> F64 {
 
 // Returns every spot within `reach` of the center, which comes first.
 pub fn Grower.grow(edit self, center: Int, reach: F64) -> List<Reached> {
+  @grow_from([Reached { spot: center, distance: 0.0 }], reach)
+}
+
+// Grows on from spots that have already been reached.
+pub fn Grower.grow_from(edit self, sources: [Reached], reach: F64) -> List<Reached> {
   var reached = List<Reached>(), front = Heap<Reached>()
-  @distances[center] = 0.0
-  front.push(Reached { spot: center, distance: 0.0 }, is_nearer)
+  for source in sources {
+    if source.distance < @distances[source.spot] and source.distance <= reach {
+      @distances[source.spot] = source.distance
+      front.push(source, is_nearer)
+    }
+  }
+
   while front.pop(is_nearer) is some(nearest) {
     if @is_settled[nearest.spot] { continue }
     @is_settled[nearest.spot] = true

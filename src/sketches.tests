@@ -99,6 +99,15 @@ fn write_panel(index: Int, drawn: Outline, edit rng: random.Rng) -> Text {
   "panel p{index} patches {rng.between(30, 70)}\n{lines.join("")}"
 }
 
+fn write_seams(seams: [[EdgeId; 2]]) -> Text {
+  var text = ""
+  for at, sides in seams {
+    text.add("seam s{at} {sides.map(side => "p{side.panel}.e{side.edge}").join(" ")}\n")
+  }
+
+  text
+}
+
 // Up to three panels, with some of their edges sewn at random. That makes darts, tubes and bags,
 // gathers long edges onto short ones, and leaves some panels loose.
 pub fn random_sketch(seed: Int) -> Sketch {
@@ -119,16 +128,62 @@ pub fn random_sketch(seed: Int) -> Sketch {
 
   rng.shuffle(edit open)
   seams = List.filled_by(rng.between(0, open.size / 2), at => [open[2 * at], open[2 * at + 1]])
-  for at, sides in seams {
-    text.add("seam s{at} {sides.map(side => "p{side.panel}.e{side.edge}").join(" ")}\n")
+  Sketch { text: text + write_seams(seams), outlines, seams, allowance }
+}
+
+// Splits each edge's first side at its middle, if a pattern can give that point exactly.
+fn Outline.resplit(self) -> Outline {
+  var edges = List<List<Place>>()
+  for edge in @edges {
+    middle = edge[0].mix(edge[1], 0.5)
+    rounded = middle.map(mm => mm.round_to(3))
+    if (rounded - middle).length() < 1e-9 {
+      edges.extend([[edge[0], rounded], [rounded] + edge[1..]])
+    } else {
+      edges.push(edge)
+    }
   }
 
-  Sketch { text, outlines, seams, allowance }
+  Outline { corners: @corners, edges: edges[1..] + edges[..1] }
+}
+
+// The sketches for a puppet's fittings, oldest first. At each, some panels are replaced, split
+// differently or added, some seams are opened, and some open edges are sewn at random.
+pub fn random_fittings(seed: Int, count: Int) -> List<Sketch> {
+  var rng = random.new(seed), sketches = List<Sketch>()
+  var outlines = List<Outline>(), seams = List<[EdgeId; 2]>()
+  for fitting in 0..count {
+    for panel, edit drawn in outlines {
+      if rng.chance(0.5) { continue }
+      drawn = if rng.chance(0.5) { random_outline(edit rng) } else { drawn.resplit() }
+      seams.retain(sides => sides.all(side => side.panel != panel))
+    }
+
+    while outlines.size < min(fitting + 2, 3) { outlines.push(random_outline(edit rng)) }
+    seams.retain(_ => rng.chance(0.8))
+
+    var text = "ease 999\n", open = List<EdgeId>()
+    for panel, drawn in outlines {
+      var style = random.new(i128(seed) + panel)  // So that a panel keeps its patch size.
+      text.add(write_panel(panel, drawn, edit style))
+      for edge in 0..drawn.edges.size { open.push(EdgeId { panel, edge }) }
+    }
+
+    open.retain(id => not seams.any(sides => sides.has(id)))
+    rng.shuffle(edit open)
+    for at in 0..rng.between(0, min(open.size / 2, 3)) {
+      seams.push([open[2 * at], open[2 * at + 1]])
+    }
+
+    sketches.push(Sketch { text: text + write_seams(seams), outlines, seams, allowance: 15.0 })
+  }
+
+  sketches
 }
 
 pub fn Sketch.edge(self, id: EdgeId) -> [Place] { @outlines[id.panel].edges[id.edge] }
 
-fn length_of(edge: [Place]) -> F64 {
+pub fn length_of(edge: [Place]) -> F64 {
   var length = 0.0
   for at in 1..edge.size { length += (edge[at] - edge[at - 1]).length() }
   length

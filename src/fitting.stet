@@ -1,0 +1,112 @@
+// The pictures of one pattern, which is either the first that was printed or a refit of another.
+import splitmix
+import ./cloth { Cloth }
+import ./coat { Coat, Color }
+import ./panel { Panel }
+import ./pattern { Pattern }
+import ./picture { Picture }
+import ./plan { Plan }
+import ./rim { Rim }
+
+pub data Sheet { picture: Picture, rim: Rim }
+
+pub type Fitting {
+  pub readonly plan: Plan,
+  // By their panels' names.
+  pub readonly sheets: Map<Text, Sheet>,
+  // One for each patch of this fitting and all before it, so that no id is given out twice.
+  pub readonly colors: List<Color>,
+  // The first fitting's code, and this one's.
+  pub readonly coat_code: Text,
+  own_code: Text,
+  seed: Int,
+}
+
+fn draw_sheet(puppet: Pattern, index: Int, piece: cloth.Piece, grown: Coat) -> Sheet {
+  count = piece.mesh.rim_sides.size
+  samples = piece.spots[..count].map(spot => grown.sample(spot))
+  Sheet {
+    picture: picture.draw(puppet, index, piece, grown),
+    rim: Rim(puppet.panels[index], piece.mesh.places[..count], samples),
+  }
+}
+
+pub fn Fitting.new(puppet: Pattern, seed: Int, max_vertices: Int) -> Fitting uses nothing {
+  sewn = Cloth(puppet, max_vertices)
+  grown = Coat(puppet.panels, sewn, seed)
+  var sheets = Map<Text, Sheet>()
+  for index, panel in puppet.panels {
+    sheets[panel.name] = draw_sheet(puppet, index, sewn.pieces[index], grown)
+  }
+
+  Fitting {
+    plan: Plan(puppet),
+    sheets,
+    colors: grown.colors,
+    coat_code: grown.code,
+    own_code: grown.code,
+    seed,
+  }
+}
+
+// Two refits may grow the same patches, on panels that differ in other ways.
+fn refit_code(earlier_code: Str, puppet: Pattern, grown_code: Str) -> Text {
+  var text = "{earlier_code} {grown_code} {puppet.allowance}"
+  for panel in puppet.panels {
+    text.add(" {panel.name} {panel.patch_size}")
+    for corner in panel.corners() { text.add(" {corner.written()}") }
+    for area in panel.areas {
+      text.add(" {area.center.written()} {area.radius} {area.fade} {area.patch_size}")
+    }
+  }
+
+  for seam in puppet.seams {
+    for side in [seam.first, seam.second] {
+      edge = puppet.edge(side)
+      text.add(" {side.panel} {edge.start().written()} {edge.end().written()}")
+    }
+  }
+
+  var hash: u64 = 0
+  for byte in text.bytes { hash = splitmix.mix(hash +% u64(byte)) }
+  (hash >> 40).hex(6)
+}
+
+// Grows a coat on the panels that the next fitting has to print.
+fn Fitting.regrow(self, next: Plan) -> (Cloth, Coat) {
+  var rims = Map<Int, Rim>(), fresh = List<Panel>()
+  for index, panel in next.puppet.panels {
+    if next.statuses[index] is :kept {
+      rims[index] = @sheets[panel.name].rim
+    } else {
+      fresh.push(panel)
+    }
+  }
+
+  // The pattern is within its limit, which a kept panel's extra stitches don't count toward.
+  sewn = Cloth(next.puppet, Int.max_value(), rims)
+  grown = Coat(fresh, sewn, @seed, @colors)
+  (sewn, grown)
+}
+
+pub fn Fitting.refit(self, puppet: Pattern, max_vertices: Int) -> Fitting uses nothing {
+  // The limit is on the whole pattern by itself, whichever panels are kept.
+  _ = Cloth(puppet, max_vertices)
+
+  plan = @plan.next(puppet)
+  var (sewn, grown) = @regrow(plan)
+  own_code = refit_code(@own_code, puppet, grown.code)
+  grown.code = "{@coat_code}, refit {plan.number()} ({own_code})"
+
+  var sheets = Map<Text, Sheet>(), drawn = 0
+  for index, panel in puppet.panels {
+    if plan.statuses[index] is :kept {
+      sheets[panel.name] = @sheets[panel.name]
+    } else {
+      sheets[panel.name] = draw_sheet(puppet, index, sewn.pieces[drawn], grown)
+      drawn += 1
+    }
+  }
+
+  Fitting { plan, sheets, colors: grown.colors, coat_code: @coat_code, own_code, seed: @seed }
+}

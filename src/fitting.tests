@@ -1,0 +1,129 @@
+import ./outline { Place }
+import ./painter { winding_number }
+import ./reader
+import ./samples { rectangle }
+import ./sketches { Sketch, length_of, place_along, random_fittings }
+import ./tracing { Shape, Tracer }
+
+fn first_fitting(text: Str, seed: Int) -> Fitting {
+  Fitting(reader.read_pattern(text), seed, 1_000_000)
+}
+
+fn Fitting.after(self, text: Str) -> Fitting { @refit(reader.read_pattern(text), 1_000_000) }
+fn Fitting.svg(self, name: Str) -> Text { @sheets[name].picture.svg }
+
+// Each patch's color, by its id.
+fn colors_in(svg: Str) -> Map<Text, Text> {
+  var colors = Map<Text, Text>()
+  for line in svg.lines().filter(each => each.starts_with(`<path id="patch-`)) {
+    words = line.split('"').list()
+    expect not colors.has(words[1])
+    colors[words[1]] = words[3]
+  }
+
+  colors
+}
+
+// Unlike a picture's, these shapes aren't rounded.
+fn patches_at(shapes: [Shape], place: Place) -> List<Int> {
+  shapes.filter_map(shape => {
+    turns = shape.loops.sum(corners => winding_number(corners, place))
+    if turns % 2 != 0 { shape.patch } else { none }
+  })
+}
+
+fn expect_seams_to_meet(sketch: Sketch, shapes: Map<Int, List<Shape>>, panels: [Panel]) {
+  for [first, second] in sketch.seams {
+    (one, other) = (sketch.edge(first), sketch.edge(second))
+    for step in 0..50 {
+      along = (F64(step) + 0.37) / 50.0
+      (here, there) = (place_along(one, along, 1e-9), place_along(other, 1.0 - along, 1e-9))
+      found = patches_at(shapes[first.panel], here)
+      expect found.size <= 1
+
+      // Separate points are only sewn into one at a seam's ends.
+      patches_long = max(
+        length_of(one) / panels[first.panel].patch_size_at(here),
+        length_of(other) / panels[second.panel].patch_size_at(there),
+      )
+      if min(along, 1.0 - along) * patches_long > 0.1 {
+        expect found == patches_at(shapes[second.panel], there)
+      }
+    }
+  }
+}
+
+fn expect_true_refits(seed: Int) {
+  sketches = random_fittings(seed, 4)
+  var fitted = first_fitting(sketches[0].text, seed), shapes = Map<Int, List<Shape>>()
+  whole = Cloth(fitted.plan.puppet, 1_000_000)
+  first_coat = Coat(fitted.plan.puppet.panels, whole, seed)
+  for at, piece in whole.pieces { shapes[at] = Tracer(piece, first_coat).shapes() }
+
+  var used = Map<Text, Text>()
+  for sketch in sketches[1..] {
+    for _, sheet in fitted.sheets {
+      for id, color in colors_in(sheet.picture.svg) { used[id] = color }
+    }
+
+    next = fitted.after(sketch.text)
+    (sewn, grown) = fitted.regrow(next.plan)
+    var drawn = 0, kept_ids = Set<Text>()
+    for at, status in next.plan.statuses {
+      if status is :kept {
+        expect next.svg("p{at}") == fitted.svg("p{at}")
+        kept_ids.extend(colors_in(next.svg("p{at}")).keys())
+      } else {
+        shapes[at] = Tracer(sewn.pieces[drawn], grown).shapes()
+        expect colors_in(next.svg("p{at}")).keys()
+          == shapes[at].map(shape => "patch-{shape.patch + 1}")
+        drawn += 1
+      }
+    }
+
+    expect_seams_to_meet(sketch, shapes, next.plan.puppet.panels)
+    for _, sheet in next.sheets {
+      for id, color in colors_in(sheet.picture.svg) {
+        if used.has(id) { expect kept_ids.has(id) and used[id] == color }
+      }
+    }
+
+    fitted = next
+  }
+}
+
+test "through any refits, kept pictures stay, seams meet, and only arriving ids are used again" (
+  seed: Int,
+) {
+  set_time_limit(120s)
+  expect_true_refits(seed)
+}
+
+// Two panels, sewn along a seam of this length.
+fn pair(length: Int, a_patches: Int, b_patches: Int, b_width: Int) -> Text {
+  rectangle("a", 2 * a_patches, length, a_patches)
+    + rectangle("b", b_width, length, b_patches)
+    + "seam s a.right b.left\n"
+}
+
+fn caption_of(svg: Str) -> Text {
+  line = svg.lines().first_where(each => each.starts_with("<text")) else panic("a caption")
+  (line.cut('>').1 else panic("a tag ends")).trim_suffix("</text>")
+}
+
+test "a refit is the same each time, and its caption tells it from others" {
+  first = first_fitting(pair(60, 40, 40, 30), 1)
+  (wide, wider) = (pair(60, 40, 40, 40), pair(60, 40, 40, 41))
+  svg = first.after(wide).svg("b")
+  expect svg == first_fitting(pair(60, 40, 40, 30), 1).after(wide + "# again").svg("b")
+  expect caption_of(svg).starts_with("b, coat {first.coat_code}, refit 1 (")
+
+  refits = [
+    first.after(wide),
+    first.after(wider),
+    first.after(wide + "allowance 9"),
+    first.after(wide).after(wider),
+    first.after(pair(60, 40, 40, 42)).after(wider),
+  ]
+  expect Set.of(refits.map(each => caption_of(each.svg("b")))).size == refits.size
+}
