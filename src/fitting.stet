@@ -85,7 +85,7 @@ fn Fitting.regrow(self, next: Plan) -> (Cloth, Coat) {
 
   // The pattern is within its limit, which a kept panel's extra stitches don't count toward.
   sewn = Cloth(next.puppet, Int.max_value(), rims)
-  grown = Coat(fresh, sewn, @seed, @colors)
+  grown = Coat(fresh, sewn, @seed, copy @colors)
   (sewn, grown)
 }
 

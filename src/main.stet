@@ -1,13 +1,13 @@
-// giraffe PATTERN FOLDER [--seed N] [--max-patches N]
+// giraffe PATTERN FOLDER [--after OLD]... [--seed N] [--max-patches N]
 import cli
 import io
 import system
 import ./cloth { Cloth }
-import ./coat { Coat }
+import ./fitting { Fitting }
 import ./mesh { TooManyVertices }
 import ./outline { mm_text }
 import ./pattern { Misfit, Misfits, Pattern, Seam }
-import ./picture
+import ./plan { Plan }
 import ./reader
 
 // Nothing is written until the pattern has been read, and its seams and size have been accepted.
@@ -24,13 +24,23 @@ type PatchLimit = Int where 1 <= it <= 1_000_000
 data Options {
   pattern: cli.File,                 // the panels, their seams and their patch sizes
   folder: cli.File,                  // where to save an SVG picture of each panel
+  after: List<cli.File>,             // refit a pattern that was printed; repeat it, oldest first
   seed: Int = 1,                     // another number gives another coat
   max_patches: PatchLimit = 10_000,  // give up on a coat with more than about N patches
 }
 
-Options is cli.Cli { pattern as "PATTERN", folder as "FOLDER" }
+Options is cli.Cli {
+  pattern as "PATTERN", folder as "FOLDER", after as "--after OLD"
+}
 
-data WouldOverwritePattern { panel: Text }
+// A pattern's file. Messages about it start with `prefix`, which names an earlier pattern's file.
+data Source { path: Path, prefix: Text }
+
+data Refusal { messages: List<Text>, exit_code: u8 }
+
+fn Source.refusal(self, problems: List<Text>, exit_code: u8 = 1) -> Refusal {
+  Refusal { messages: problems.map(problem => "{@prefix}{problem}"), exit_code }
+}
 
 fn picture_path(folder: Path, panel_name: Str) -> Path { "{folder}/{panel_name}.svg" }
 
@@ -44,44 +54,102 @@ fn describe_join(puppet: Pattern, seam: Seam) -> Text {
 
 fn count_patches(count: Int) -> Text { count.with_noun("patch", "patches") }
 
-fn save_coat(options: Options, puppet: Pattern) {
-  // A run that succeeds has saved a picture for every panel.
-  claim if succeeds {
-    io.save.calls.size == puppet.panels.size and io.save never failed
+fn describe_first(fitted: Fitting) -> List<Text> {
+  var lines: List<Text> = ["coat {fitted.coat_code}: {count_patches(fitted.colors.size)}"]
+  for name, sheet in fitted.sheets {
+    lines.push("{name}.svg: {count_patches(sheet.picture.patch_count)}")
   }
+
+  lines
+}
+
+fn describe_refit(coat_code: Str, plan: Plan) -> List<Text> {
+  kept = plan.statuses.count(status => status is :kept)
+  counts = "{kept} kept, {plan.statuses.size - kept} to print"
+  var lines: List<Text> = ["coat {coat_code}, refit {plan.number()}: {counts}"]
+  for at, panel in plan.puppet.panels { lines.push("{panel.name}.svg: {plan.statuses[at].name}") }
+  for name in plan.unused { lines.push("{name}.svg: unused") }
+  lines
+}
+
+fn summary_of(fitted: Fitting) -> List<Text> {
+  plan = fitted.plan
+  var lines = if plan.number() == 0 {
+    describe_first(fitted)
+  } else {
+    describe_refit(fitted.coat_code, plan)
+  }
+
+  for seam in plan.puppet.seams { lines.push(describe_join(plan.puppet, seam)) }
+  for edge in plan.edges_to_notch() { lines.push("notch {edge} by hand") }
+  lines
+}
+
+fn save_coat(folder: Path, fitted: Fitting) {
+  spec panel_count = fitted.plan.puppet.panels.size
+
+  // A run that succeeds has saved a picture for every panel.
+  claim if succeeds { io.save.calls.size == panel_count and io.save never failed }
 
   // Nothing is reported until then.
-  claim before Console.print(_) {
-    io.save.calls.size == puppet.panels.size and io.save never failed
-  }
+  claim before Console.print(_) { io.save.calls.size == panel_count and io.save never failed }
 
-  folder = options.folder.path()
-  for panel in puppet.panels {
-    if io.is_same_file(options.pattern.path(), picture_path(folder, panel.name)) {
-      fail WouldOverwritePattern { panel: panel.name }
-    }
-  }
-
-  sewn = Cloth(puppet, options.max_patches * vertices_per_patch)
-  grown = Coat(puppet.panels, sewn, options.seed)
   io.make_folders(folder)
-  var summary: List<Text> = ["coat {grown.code}: {count_patches(grown.colors.size)}"]
-  for index, panel in puppet.panels {
-    drawn = picture.draw(puppet, index, sewn.pieces[index], grown)
-    io.save(picture_path(folder, panel.name), drawn.svg)
-    summary.push("{panel.name}.svg: {count_patches(drawn.patch_count)}")
+  for panel in fitted.plan.puppet.panels {
+    io.save(picture_path(folder, panel.name), fitted.sheets[panel.name].picture.svg)
   }
 
   // Printing comes last. A closed pipe ends the program, and mustn't leave half of a coat saved.
-  for line in summary { Console.print(line) }
-  for seam in puppet.seams { Console.print(describe_join(puppet, seam)) }
+  for line in summary_of(fitted) { Console.print(line) }
+}
+
+fn read_source(source: Source) -> Pattern {
+  text = io.read_text(source.path)
+  reader.read_pattern(text) catch failure {
+    fail source.refusal(match failure {
+      reader.Mistake(mistake) => ["line {mistake.line}: {mistake.message}"]
+      Misfits(refusal) => refusal.list.map(describe_misfit)
+    })
+  }
+}
+
+// Fits each pattern in turn, and returns the last fitting.
+fn fit_all(options: Options, sources: [Source], puppets: [Pattern]) -> Fitting {
+  limit = options.max_patches * vertices_per_patch
+  too_many = "the coat would have more than about {options.max_patches} patches: "
+    + "check that patch sizes are in millimeters, or raise --max-patches"
+  var fitted = Fitting(puppets[0], options.seed, limit) catch TooManyVertices(_) {
+    fail sources[0].refusal([too_many])
+  }
+
+  for at in 1..puppets.size {
+    fitted = fitted.refit(puppets[at], limit) catch TooManyVertices(_) {
+      fail sources[at].refusal([too_many])
+    }
+  }
+
+  fitted
 }
 
 fn run(options: Options) {
   // Whatever a pattern is refused for, the disk is left as it was.
   claim if fails and not fails io.Error(_) { io.save never called and io.make_folders never called }
 
-  save_coat(options, reader.read_pattern(io.read_text(options.pattern.path())))
+  var sources = options.after.map(file => Source { path: file.path(), prefix: "{file.text()}: " })
+  sources.push(Source { path: options.pattern.path(), prefix: "" })
+  var puppets = List<Pattern>()
+  for source in sources { puppets.push(read_source(source)) }
+
+  folder = options.folder.path()
+  for source in sources {
+    for panel in puppets[puppets.size - 1].panels {
+      if io.is_same_file(source.path, picture_path(folder, panel.name)) {
+        fail source.refusal(["{panel.name}.svg would overwrite the pattern"], exit_code: 2)
+      }
+    }
+  }
+
+  save_coat(folder, fit_all(options, sources, puppets))
 }
 
 // Prints the message on standard error, with any control characters escaped, and returns the code.
@@ -100,16 +168,10 @@ fn main() -> u8 {
   options = cli.read<Options>("giraffe") catch e { return cli.report(e) }
   run(options) catch failure {
     return match failure {
-      reader.Mistake(mistake) => report(1, "line {mistake.line}: {mistake.message}")
-      Misfits(refusal) => {
-        for misfit in refusal.list { _ = report(1, describe_misfit(misfit)) }
-        1
+      Refusal(refusal) => {
+        for message in refusal.messages { _ = report(refusal.exit_code, message) }
+        refusal.exit_code
       }
-      TooManyVertices(_) => {
-        problem = "the coat would have more than about {options.max_patches} patches"
-        report(1, "{problem}: check that patch sizes are in millimeters, or raise --max-patches")
-      }
-      WouldOverwritePattern(clash) => report(2, "{clash.panel}.svg would overwrite the pattern")
       io.Error(error) => report(2, "{error}")
     }
   }

@@ -242,3 +242,260 @@ test "every seam that doesn't fit is refused by name" with scenarios {
     expect read_file("out/a.svg") is none
   })
 }
+
+const printed = """
+  panel left patches 70
+  edge spine 0,0 400,0
+  edge rump 400,0 400,300
+  edge hip 400,300 0,300
+  edge chest 0,300 0,0
+  area 200,300 radius 50 patches 50 fade 80
+  panel right mirrors left
+  panel leg patches 50
+  edge top 0,0 400,0
+  edge back 400,0 330,300
+  edge hoof 330,300 70,300
+  edge front 70,300 0,0
+  seam spine left.spine right.spine
+  seam hip left.hip leg.top
+  seam tube leg.back leg.front
+
+  """
+
+fn with_longer_leg(text: Str) -> Text {
+  text.replace("330,300", "330,360").replace("70,300", "70,360")
+}
+
+const gusseted =
+  printed.replace("spine 0,0 400,0", "spine 0,0 150,0\nedge croup 150,0 400,0") + gusset
+
+const gusset = """
+  panel gusset patches 70
+  edge left 0,0 240,70
+  edge end 240,70 240,-70
+  edge right 240,-70 0,0
+  seam gusset-left left.croup gusset.left
+  seam gusset-right gusset.right right.croup
+
+  """
+
+// Prints each earlier pattern in turn, and then the last one. A panel's picture has to stay as it
+// was just when the output calls it kept or unused.
+fn expect_refit(earlier: List<Text>, last: Str, stdout: Str, seed: Int = 1) {
+  with_pattern(last, () => {
+    var options = "--seed {seed}"
+    for at, text in earlier {
+      write_file("old{at}", text)
+      expect run_command("old{at} out {options}").exit_code == 0
+      options.add(" --after old{at}")
+    }
+
+    lines = stdout.lines().filter(line => line.contains(".svg: "))
+    before = lines.map(line => read_file("out/{line.cut(':').0}"))
+    expect run_command("in out {options}") == CommandResult { stdout }
+    for at, line in lines {
+      stays = line.ends_with("kept") or line.ends_with("unused")
+      expect (read_file("out/{line.cut(':').0}") == before[at]) == stays
+    }
+  })
+}
+
+test "a longer leg is the only panel to print again" with scenarios {
+  stdout = """
+    coat 7a835f, refit 1: 2 kept, 1 to print
+    left.svg: kept
+    right.svg: kept
+    leg.svg: changed
+    seam spine: left.spine at 0,0 meets right.spine at 0,0
+    seam hip: left.hip at 400,300 meets leg.top at 400,0
+    seam tube: leg.back at 400,0 meets leg.front at 0,0
+
+    """
+  expect_refit([printed], with_longer_leg(printed), stdout)
+}
+
+test "a pattern that's only written differently keeps every panel" with scenarios {
+  rewritten = """
+    allowance 10
+    ease 1
+    panel leg patches 50
+    edge top 0,0 400,0
+    edge back 400,0 330,300
+    edge hoof 330,300 70,300
+    edge front 70,300 0,0
+    panel right patches 70
+    edge withers 0,0 -150,0
+    edge croup -150,0 -400,0
+    edge rump -400,0 -400,100 -400,300
+    edge hip -400,300 0,300
+    edge chest 0,300 0,0
+    area -200,300 radius 20 patches 10
+    area -200,300 radius 50 patches 50 fade 80
+    panel left mirrors right
+    seam withers right.withers left.withers
+    seam croup left.croup right.croup
+    seam hip left.hip leg.top
+    seam tube leg.back leg.front
+
+    """
+  stdout = """
+    coat c2bb45, refit 1: 3 kept, 0 to print
+    leg.svg: kept
+    right.svg: kept
+    left.svg: kept
+    seam withers: right.withers at -150,0 meets left.withers at 150,0
+    seam croup: left.croup at 150,0 meets right.croup at -150,0
+    seam hip: left.hip at 400,300 meets leg.top at 400,0
+    seam tube: leg.back at 400,0 meets leg.front at 0,0
+
+    """
+  expect_refit([printed], rewritten, stdout, seed: 7)
+}
+
+test "a gusset goes into an opened seam, whose edges are notched by hand" with scenarios {
+  stdout = """
+    coat 7a835f, refit 1: 3 kept, 1 to print
+    left.svg: kept
+    right.svg: kept
+    leg.svg: kept
+    gusset.svg: new
+    seam spine: left.spine at 0,0 meets right.spine at 0,0
+    seam hip: left.hip at 400,300 meets leg.top at 400,0
+    seam tube: leg.back at 400,0 meets leg.front at 0,0
+    seam gusset-left: left.croup at 150,0 meets gusset.left at 0,0
+    seam gusset-right: gusset.right at 0,0 meets right.croup at -150,0
+    notch left.croup by hand
+    notch right.croup by hand
+
+    """
+  expect_refit([printed], gusseted, stdout)
+}
+
+test "a new seam gets its second panel resewn, and a panel that's gone is unused" with scenarios {
+  seams = "seam spine left.spine right.spine\nseam rump right.rump left.rump\n"
+    + "seam chest left.chest right.chest\n"
+  stdout = """
+    coat 7a835f, refit 1: 1 kept, 1 to print
+    left.svg: resewn
+    right.svg: kept
+    leg.svg: unused
+    seam spine: left.spine at 0,0 meets right.spine at 0,0
+    seam rump: right.rump at -400,300 meets left.rump at 400,300
+    seam chest: left.chest at 0,300 meets right.chest at 0,300
+    notch right.rump by hand
+    notch right.chest by hand
+
+    """
+  expect_refit([printed], printed.cut_text("panel leg").0 + seams, stdout)
+}
+
+test "a seam that slips by 0.4 mm is kept, and by 0.6 mm is resewn" with scenarios {
+  whole = """
+    panel a patches 70
+    edge top 0,0 400,0
+    edge east 400,0 400,150
+    edge low 400,150 0,150
+    edge west 0,150 0,0
+    panel b patches 70
+    edge low 0,0 400,0
+    edge rest 400,0 400,-150 0,-150 0,0
+    panel c patches 70
+    edge top 0,150 400,150
+    edge rest 400,150 400,300 0,300 0,150
+    seam upper a.top b.low
+    seam lower a.low c.top
+
+    """
+  halved = """
+    panel a patches 70
+    edge top 0,0 200,0
+    edge top2 200,0 400,0
+    edge east 400,0 400,150
+    edge low2 400,150 200,150
+    edge low 200,150 0,150
+    edge west 0,150 0,0
+    panel b patches 70
+    edge low 0,0 200.4,0
+    edge rest 200.4,0 400,0 400,-150 0,-150 0,0
+    panel c patches 70
+    edge top 0,150 200.6,150
+    edge rest 200.6,150 400,150 400,300 0,300 0,150
+    seam upper a.top b.low
+    seam lower a.low c.top
+
+    """
+  stdout = """
+    coat 991f25, refit 1: 2 kept, 1 to print
+    a.svg: kept
+    b.svg: kept
+    c.svg: resewn
+    seam upper: a.top at 0,0 meets b.low at 0,0
+    seam lower: a.low at 200,150 meets c.top at 200.6,150
+    notch a.low by hand
+
+    """
+  expect_refit([whole], halved, stdout)
+}
+
+test "a second refit keeps a panel from the first" with scenarios {
+  stdout = """
+    coat 7a835f, refit 2: 3 kept, 1 to print
+    left.svg: kept
+    right.svg: kept
+    leg.svg: changed
+    gusset.svg: kept
+    seam spine: left.spine at 0,0 meets right.spine at 0,0
+    seam hip: left.hip at 400,300 meets leg.top at 400,0
+    seam tube: leg.back at 400,0 meets leg.front at 0,0
+    seam gusset-left: left.croup at 150,0 meets gusset.left at 0,0
+    seam gusset-right: gusset.right at 0,0 meets right.croup at -150,0
+
+    """
+  expect_refit([printed, gusseted], with_longer_leg(gusseted), stdout)
+}
+
+test "a refused pattern writes nothing, and an earlier one is named" with scenarios {
+  (text, problem) = each(
+    (
+      printed
+        .replace("top 0,0 400,0\nedge back 400,0", "top -2,0 402,0\nedge back 402,0")
+        .replace("70,300 0,0", "70,300 -2,0"),
+      "seam hip is refused",
+    ),
+    ("{ear}sleeve", "line 4: "),
+    (ear.replace("patches 30", "patches 3"), "the coat would have more than about 9 patches"),
+  )
+  (command, prefix) = each(
+    ("bad out --after in", ""),
+    ("in out --after bad", "bad: "),
+    ("in out --after in --after bad", "bad: "),
+  )
+  with_pattern(ear, () => {
+    write_file("bad", text)
+    outcome = run_command("{command} --max-patches 9")
+    expect outcome.exit_code == 1 and outcome.stdout == ""
+    expect outcome.stderr.starts_with("giraffe: {prefix}{problem}")
+    expect read_file("out/ear.svg") is none and read_file("out/left.svg") is none
+  })
+}
+
+test "each pattern has the limit to itself, and its kept panels count" with scenarios {
+  with_pattern(ear, () => {
+    write_file("renamed", ear.replace("ear", "other"))
+    write_file("both", "{ear}panel other mirrors ear")
+    expect run_command("renamed out --after in --max-patches 9").exit_code == 0
+    expect run_command("both out --after in --max-patches 9").exit_code == 1
+  })
+}
+
+test "an earlier pattern that's missing, or would be replaced, exits with 2" with scenarios {
+  with_pattern(ear, () => {
+    write_file("out/ear.svg", ear)
+    stderr = "giraffe: out/ear.svg: ear.svg would overwrite the pattern\n"
+    expect run_command("in out --after out/ear.svg --after in")
+      == CommandResult { exit_code: 2, stderr }
+    expect read_file("out/ear.svg") == ear
+    expect run_command("in out --after x")
+      == CommandResult { exit_code: 2, stderr: "giraffe: \"x\": no such file or folder\n" }
+  })
+}

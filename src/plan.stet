@@ -79,7 +79,7 @@ pub fn Plan.next(self, puppet: Pattern) -> Plan uses nothing {
   unused = @puppet.panels
     .map(panel => copy panel.name)
     .filter(name => not puppet.panels.any(panel => panel.name == name))
-  Plan { puppet, statuses, drawn_in, unused, history: @history + [sewn] }
+  Plan { puppet, statuses, drawn_in, unused, history: (copy @history) + [sewn] }
 }
 
 // A picture has notches on the edges that were sewn when it was drawn.
