@@ -2,44 +2,101 @@
 // Distances here are in patches.
 import ./cloth { Pin }
 import ./growth { Grower, Reached }
-import ./marks { one_patch }
+import ./marks { to_patches }
 
 // A patch that grows on from these places.
 pub data Arrival { patch: Size, sources: List<Reached> }
 
-// Pins in a row that have the same nearest patch.
-type Run { patch: Size, pins: List<Pin> }
+// How far the nearest patch had grown at a pin, and the next nearest.
+fn winner_at(pin: Pin) -> Reached { Reached { spot: pin.spot, distance: pin.sample.distance } }
+
+fn runner_up_at(pin: Pin) -> Reached {
+  Reached { spot: pin.spot, distance: pin.sample.distance + to_patches(pin.sample.mark.lead) }
+}
+
+// Pins in a row that have the same nearest patch. `sources` goes on past both ends.
+type Run { patch: Size, pins: List<Pin>, sources: List<Reached> }
+
+// From the end of a run, its patch is the runner-up for as long as it keeps falling behind.
+fn flank(along: [Pin], start: Int, step: Int) -> List<Reached> {
+  var sources = List<Reached>(), at = start, lead = 0
+  while along.get(at) is some(pin) and lead <= pin.sample.mark.lead < marks.max_lead {
+    sources.push(runner_up_at(pin))
+    lead = pin.sample.mark.lead
+    at += step
+  }
+
+  sources
+}
 
 // A patch that only comes as near as a channel doesn't arrive.
-fn runs_of(pins: [List<Pin>]) -> List<Run> {
-  var runs = List<Run>()
-  for along in pins {
-    for row in along.chunks_by(pin => pin.sample.mark.patch) {
-      if row.any(pin => pin.sample.mark.owner() is not none) {
-        runs.push(Run { patch: row[0].sample.mark.patch, pins: row })
-      }
+fn runs_along(along: [Pin]) -> List<Run> {
+  var runs = List<Run>(), start = 0
+  for pins in along.chunks_by(pin => pin.sample.mark.patch) {
+    if pins.any(pin => pin.sample.mark.owner() is not none) {
+      flanks = flank(along, start - 1, -1) + flank(along, start + pins.size, 1)
+      runs.push(Run {
+        patch: pins[0].sample.mark.patch,
+        pins,
+        sources: pins.map(winner_at) + flanks,
+      })
     }
+
+    start += pins.size
   }
 
   runs
 }
 
-fn Run.sources(self) -> List<Reached> {
-  @pins.map(pin => Reached { spot: pin.spot, distance: pin.sample.distance })
+// For each spot from which a patch would beat any of these distances, the most that it would beat
+// one by.
+fn head_starts(limits: [Reached], edit grower: Grower) -> Map<Int, F64> {
+  sources = limits.map(limit => Reached { ..limit, distance: -limit.distance })
+  Map.of(grower.grow_from(sources, 0.0), reached => (reached.spot, -reached.distance))
 }
 
-pub fn find(pins: [List<Pin>]) -> List<Arrival> {
-  runs_of(pins)
+// A center isn't put back nearer than this to another.
+const least_spacing = 0.65
+
+// A patch that came over a seam has lost its center, and without one its borders would kink there.
+// This puts it back where there's room, at the spot whose distances best fit the pins'.
+fn restore_centers(edit runs: [Run], edit grower: Grower) {
+  misfits = head_starts(runs.flat_map(run => run.pins.map(winner_at)), edit grower)
+
+  // The run that each pin or center belongs to, and its distance there.
+  var taken = Map<Int, (Int, F64)>()
+  for at, run in runs {
+    for pin in run.pins { taken[pin.spot] = (at, pin.sample.distance) }
+  }
+
+  for at, edit run in runs {
+    if 2 * run.pins.count(pin => pin.sample.slope > 0.0) <= run.pins.size { continue }
+    foot = run.pins.min_by(pin => pin.sample.distance) else panic("a run has a pin")
+    choices = grower.grow(foot.spot, foot.sample.distance)
+      .map(each => Reached { spot: each.spot, distance: misfits.get(each.spot) else 0.0 })
+    center = choices.min_by(each => each.distance) else panic("the foot is a choice")
+    is_crowded = grower.grow(center.spot, least_spacing).any(each => {
+      taken.get(each.spot) is some((other, distance))
+        and other != at
+        and each.distance + distance < least_spacing
+    })
+
+    if is_crowded { continue }
+
+    taken[center.spot] = (at, 0.0)
+    run.sources.push(Reached { ..center, distance: center.distance / 2.0 })
+  }
+}
+
+pub fn find(pins: [List<Pin>], edit grower: Grower) -> List<Arrival> {
+  var runs = pins.flat_map(along => runs_along(along))
+  restore_centers(edit runs, edit grower)
+  runs
     .group_by(run => run.patch)
-    .map((patch, runs) => Arrival { patch, sources: runs.flat_map(run => run.sources()) })
+    .map((patch, group) => Arrival { patch, sources: group.flat_map(run => copy run.sources) })
 }
 
 // The spots from which a new patch would get to a pin sooner than the runner-up there did.
 pub fn crowded_spots(pins: [List<Pin>], edit grower: Grower) -> Set<Int> {
-  sources = pins.flat_map(along => along.map(pin => {
-    lead = F64(pin.sample.mark.lead) / F64(one_patch)
-    Reached { spot: pin.spot, distance: -(pin.sample.distance + lead) }
-  }))
-
-  Set.of(grower.grow_from(sources, 0.0).map(reached => reached.spot))
+  Set.of(head_starts(pins.flat_map(along => along.map(runner_up_at)), edit grower).keys())
 }

@@ -2,9 +2,10 @@
 import random
 import splitmix
 import ./arrivals
-import ./cloth { Cloth }
+import ./cloth { Cloth, Piece }
 import ./growth { Ground, Grower, Reached }
 import ./marks { Distance, Mark, Race, one_patch }
+import ./mesh { next_side, previous_side }
 import ./panel { Panel }
 import ./rim { Sample }
 
@@ -52,8 +53,20 @@ pub data Coat {
   distances: List<Distance> = [],
 }
 
-pub fn Coat.sample(self, spot: Int) -> Sample {
-  Sample { mark: @marks[spot], distance: F64(@distances[spot]) / F64(one_patch) }
+// Returns a sample for each vertex on a piece's rim.
+pub fn Coat.rim_samples(self, piece: Piece) -> List<Sample> {
+  piece.mesh.rim_sides.map(side => {
+    vertices = [side, next_side(side), previous_side(side)].map(each => piece.mesh.starts[each])
+    places = vertices.map(vertex => piece.mesh.places[vertex])
+    distances = vertices.map(vertex => marks.to_patches(@distances[piece.spots[vertex]]))
+
+    // The slope is measured from the rim straight to the triangle's third corner.
+    (along, inward) = (places[1] - places[0], places[2] - places[0])
+    share = along.dot(inward) / along.length_squared()
+    rise = distances[2] - distances[0] - share * (distances[1] - distances[0])
+    slope = rise * along.length() / along.cross(inward)
+    Sample { mark: @marks[piece.spots[vertices[0]]], distance: distances[0], slope }
+  })
 }
 
 fn code_for(spot_marks: [Mark]) -> Text {
@@ -86,10 +99,10 @@ pub fn Coat.new(panels: [Panel], sewn: Cloth, seed: Int, take colors: List<Color
 
   // Each patch grows past any border that it can have, to show its neighbors how near it is.
   widest = if sewn.pins.is_empty() { center_spacing } else { crowded_spacing }
-  reach = F64(widest + marks.max_lead) / F64(one_patch)
+  reach = marks.to_patches(widest + marks.max_lead)
   var grower = Grower(ground)
   var races = List.filled(sewn.spot_count, Race.new())
-  for arrival in arrivals.find(sewn.pins) {
+  for arrival in arrivals.find(sewn.pins, edit grower) {
     enter_races(edit races, arrival.patch, grower.grow_from(arrival.sources, reach))
   }
 

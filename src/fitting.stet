@@ -23,11 +23,10 @@ pub type Fitting {
 }
 
 fn draw_sheet(puppet: Pattern, index: Int, piece: cloth.Piece, grown: Coat) -> Sheet {
-  count = piece.mesh.rim_sides.size
-  samples = piece.spots[..count].map(spot => grown.sample(spot))
+  samples = grown.rim_samples(piece)
   Sheet {
     picture: picture.draw(puppet, index, piece, grown),
-    rim: Rim(puppet.panels[index], piece.mesh.places[..count], samples),
+    rim: Rim(puppet.panels[index], piece.mesh.places[..samples.size], samples),
   }
 }
 

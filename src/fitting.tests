@@ -1,5 +1,6 @@
+import vectors { vec2 }
 import ./outline { Place }
-import ./painter { winding_number }
+import ./painter { Print, paint, winding_number }
 import ./reader
 import ./samples { rectangle }
 import ./sketches { Sketch, length_of, place_along, random_fittings }
@@ -126,4 +127,42 @@ test "a refit is the same each time, and its caption tells it from others" {
     first.after(pair(60, 40, 40, 42)).after(wider),
   ]
   expect Set.of(refits.map(each => caption_of(each.svg("b")))).size == refits.size
+}
+
+// Fifty patches of 40 mm.
+const long_seam = 2000
+const channel = "panel"
+
+// The ids that show on a line beside a long seam.
+fn column(print: Print, x: F64) -> List<Text> {
+  List.filled_by(long_seam, y => print.dot_at(vec2(x, F64(y) + 0.5)).id)
+}
+
+// The share of what arrives at a panel's left edge that's still the same patch this far inside.
+fn share_running_on(print: Print, depth: F64) -> F64 {
+  (arriving, inside) = (column(print, 0.02), column(print, depth))
+  rows = List.filled_by(long_seam, y => y).filter(y => arriving[y] != channel)
+  F64(rows.count(y => inside[y] == arriving[y])) / F64(rows.size)
+}
+
+fn channel_share(print: Print, depth: F64) -> F64 {
+  F64(column(print, depth).count(id => id == channel)) / F64(long_seam)
+}
+
+// In a first coat, about 2/3 and 2/5 run on this far, and channels take 1/5 of any line.
+test "arriving patches run on into a changed panel as far as any others" {
+  first = first_fitting(pair(long_seam, 40, 40, 50), each(1, 2))
+  print = paint(first.after(pair(long_seam, 40, 40, 70)).svg("b"))
+  expect 0.5 <= share_running_on(print, 10.0) < 0.9
+  expect 0.25 < share_running_on(print, 20.0) < 0.6
+  expect share_running_on(print, 50.0) < 0.05
+  for depth in [1.0, 5.0, 10.0, 15.0, 20.0, 30.0] {
+    expect 0.1 < channel_share(print, depth) < 0.35
+  }
+}
+
+test "patches run on from an edge that used to be open" {
+  first = first_fitting(rectangle("a", 80, long_seam, 40), each(1, 2))
+  print = paint(first.after(pair(long_seam, 40, 40, 70)).svg("b"))
+  expect share_running_on(print, 10.0) >= 0.5 and share_running_on(print, 40.0) == 0.0
 }

@@ -6,6 +6,8 @@ const out_of_reach = 10 * one_patch
 
 pub type Distance = Int where 0 <= it <= out_of_reach
 
+pub fn to_patches(distance: Int) -> F64 { F64(distance) / F64(one_patch) }
+
 // How near the three nearest patches are to a spot, and which is the nearest.
 pub type Race {
   pub readonly winner: Size? = none,

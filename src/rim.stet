@@ -4,13 +4,20 @@ import ./outline { Place }
 import ./panel { Edge, Panel }
 import ./sewing_line { SewingLine, rounding }
 
-// The coat at one place. `distance` is how many patches the mark's patch had grown to get there.
-pub data Sample { mark: Mark, distance: F64 }
+// The coat at one place on a rim.
+pub data Sample {
+  mark: Mark,
+  // How many patches the mark's patch had grown to get there.
+  distance: F64,
+  // How fast that rises on the way into the panel. It's positive if the patch came over a seam.
+  slope: F64 = 0.0,
+}
 
 fn Sample.mix(self, other: Sample, share: F64) -> Sample {
   Sample {
     mark: @mark.mix(other.mark, share),
     distance: @distance + share * (other.distance - @distance),
+    slope: @slope + share * (other.slope - @slope),
   }
 }
 
