@@ -1,11 +1,13 @@
 // The patches that arrive from kept panels, and how they run on into the cloth that's drawn afresh.
 // Distances here are in patches.
+import graph
 import ./cloth { Pin }
 import ./growth { Grower, Reached }
 import ./marks { to_patches }
 
-// A patch that grows on from these places.
-pub data Arrival { patch: Size, sources: List<Reached> }
+// A patch, or one part of a divided one. It's the nearest at these pins, and grows on from
+// `sources`.
+pub data Arrival { patch: Size, pins: List<Pin>, sources: List<Reached> }
 
 // How far the nearest patch had grown at a pin, and the next nearest.
 fn winner_at(pin: Pin) -> Reached { Reached { spot: pin.spot, distance: pin.sample.distance } }
@@ -88,12 +90,34 @@ fn restore_centers(edit runs: [Run], edit grower: Grower) {
   }
 }
 
+// Joins each patch's runs if they're near each other. Those that a wide gusset has parted stay
+// apart, or the patch would be stretched to twice its size.
+fn join_runs(runs: [Run], edit grower: Grower) -> List<Arrival> {
+  var sets = graph.UnionFind.new(), earlier_runs = Map<(Int, Size), Size>()
+  for at, run in runs {
+    starts = run.pins.map(pin => Reached { spot: pin.spot, distance: 0.0 })
+    for near in grower.grow_from(starts, least_spacing) {
+      if earlier_runs.get((near.spot, run.patch)) is some(earlier) { _ = sets.union(at, earlier) }
+    }
+
+    for pin in run.pins { earlier_runs[(pin.spot, run.patch)] = at }
+  }
+
+  var joined = Map<Size, Arrival>()
+  for at, run in runs {
+    edit arrival =
+      joined.get_or_insert(sets.find(at), Arrival { patch: run.patch, pins: [], sources: [] })
+    arrival.pins.extend(run.pins)
+    arrival.sources.extend(run.sources)
+  }
+
+  joined.values()
+}
+
 pub fn find(pins: [List<Pin>], edit grower: Grower) -> List<Arrival> {
   var runs = pins.flat_map(along => runs_along(along))
   restore_centers(edit runs, edit grower)
-  runs
-    .group_by(run => run.patch)
-    .map((patch, group) => Arrival { patch, sources: group.flat_map(run => copy run.sources) })
+  join_runs(runs, edit grower)
 }
 
 // The spots from which a new patch would get to a pin sooner than the runner-up there did.

@@ -51,6 +51,26 @@ pub data Coat {
   code: Text,
   // How far each spot is from its nearest patch's center.
   distances: List<Distance> = [],
+  // The parts of a divided patch have their own numbers, so that a channel can run between them.
+  // This leads from each later part to the patch whose id it bears.
+  originals: Map<Int, Int> = Map(),
+}
+
+pub fn Coat.original_of(self, patch: Int) -> Int { @originals.get(patch) else patch }
+
+// The numbers and colors that have been given out, for a refit to carry on from.
+pub data Register { colors: List<Color> = [], originals: Map<Int, Int> = Map() }
+
+pub fn Coat.register(self) -> Register { Register { colors: @colors, originals: @originals } }
+
+fn Register.add_patch(edit self, color: Color) -> Size {
+  @colors.push(color)
+  @colors.size - 1
+}
+
+fn Register.add_part_of(edit self, patch: Size) -> Size {
+  @originals[@colors.size] = @originals.get(patch) else patch
+  @add_patch(@colors[patch])
 }
 
 // Returns a sample for each vertex on a piece's rim.
@@ -85,11 +105,14 @@ fn enter_races(edit races: [Race], patch: Size, grown: [Reached]) {
   }
 }
 
-// Nothing but the seed may vary a coat, or a spoiled panel couldn't be printed again. In a refit,
-// `colors` has those of the earlier fittings' patches, and new patches are numbered after them.
-pub fn Coat.new(panels: [Panel], sewn: Cloth, seed: Int, take colors: List<Color> = []) -> Coat
-    uses nothing {
-  var rng = random.new(i128(seed) + (i128(colors.size) << 64))
+// Nothing but the seed may vary a coat, or a spoiled panel couldn't be printed again.
+pub fn Coat.new(
+  panels: [Panel],
+  sewn: Cloth,
+  seed: Int,
+  take register: Register = Register {},
+) -> Coat uses nothing {
+  var rng = random.new(i128(seed) + (i128(register.colors.size) << 64))
   var ground = Ground(panels, sewn)
   ground.stretch(ground.noise(16, edit rng).map(bump => 1.0 + waviness * bump))
   widths = ground.noise(5, edit rng).map(bump => channel_width * (1.0 + raggedness * bump))
@@ -102,7 +125,9 @@ pub fn Coat.new(panels: [Panel], sewn: Cloth, seed: Int, take colors: List<Color
   reach = marks.to_patches(widest + marks.max_lead)
   var grower = Grower(ground)
   var races = List.filled(sewn.spot_count, Race.new())
-  for arrival in arrivals.find(sewn.pins, edit grower) {
+  var arrived = arrivals.find(sewn.pins, edit grower), numbers = Set<Size>()
+  for edit arrival in arrived {
+    if not numbers.add(arrival.patch) { arrival.patch = register.add_part_of(arrival.patch) }
     enter_races(edit races, arrival.patch, grower.grow_from(arrival.sources, reach))
   }
 
@@ -110,8 +135,8 @@ pub fn Coat.new(panels: [Panel], sewn: Cloth, seed: Int, take colors: List<Color
   for (spacing, is_crowded) in [(center_spacing, false), (crowded_spacing, true)] {
     for center in candidates {
       if races[center].first <= spacing or crowded.has(center) != is_crowded { continue }
-      enter_races(edit races, colors.size, grower.grow(center, reach))
-      colors.push(random_color(edit rng))
+      patch = register.add_patch(random_color(edit rng))
+      enter_races(edit races, patch, grower.grow(center, reach))
     }
   }
 
@@ -119,15 +144,22 @@ pub fn Coat.new(panels: [Panel], sewn: Cloth, seed: Int, take colors: List<Color
     races[spot].mark(to_distance(widths[spot])) else panic("every spot was a candidate")
   })
 
-  // Where separate points of kept cloth are sewn to one spot, it can only match the last of them.
+  // Where separate points of kept cloth are sewn to one spot, it can only match one of them.
   for along in sewn.pins {
     for pin in along { spot_marks[pin.spot] = pin.sample.mark }
   }
 
+  for arrival in arrived {
+    for pin in arrival.pins {
+      spot_marks[pin.spot] = Mark { ..pin.sample.mark, patch: arrival.patch }
+    }
+  }
+
   Coat {
     marks: spot_marks,
-    colors,
+    colors: register.colors,
     code: code_for(spot_marks),
     distances: races.map(race => race.first),
+    originals: register.originals,
   }
 }

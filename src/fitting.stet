@@ -1,7 +1,7 @@
 // The pictures of one pattern, which is either the first that was printed or a refit of another.
 import splitmix
 import ./cloth { Cloth }
-import ./coat { Coat, Color }
+import ./coat { Coat, Register }
 import ./panel { Panel }
 import ./pattern { Pattern }
 import ./picture { Picture }
@@ -14,8 +14,8 @@ pub type Fitting {
   pub readonly plan: Plan,
   // By their panels' names.
   pub readonly sheets: Map<Text, Sheet>,
-  // One for each patch of this fitting and all before it, so that no id is given out twice.
-  pub readonly colors: List<Color>,
+  // The patches of this fitting and all before it, so that no id is given out twice.
+  pub readonly register: Register,
   // The first fitting's code, and this one's.
   pub readonly coat_code: Text,
   own_code: Text,
@@ -41,7 +41,7 @@ pub fn Fitting.new(puppet: Pattern, seed: Int, max_vertices: Int) -> Fitting use
   Fitting {
     plan: Plan(puppet),
     sheets,
-    colors: grown.colors,
+    register: grown.register(),
     coat_code: grown.code,
     own_code: grown.code,
     seed,
@@ -84,7 +84,7 @@ fn Fitting.regrow(self, next: Plan) -> (Cloth, Coat) {
 
   // The pattern is within its limit, which a kept panel's extra stitches don't count toward.
   sewn = Cloth(next.puppet, Int.max_value(), rims)
-  grown = Coat(fresh, sewn, @seed, copy @colors)
+  grown = Coat(fresh, sewn, @seed, copy @register)
   (sewn, grown)
 }
 
@@ -107,5 +107,5 @@ pub fn Fitting.refit(self, puppet: Pattern, max_vertices: Int) -> Fitting uses n
     }
   }
 
-  Fitting { plan, sheets, colors: grown.colors, coat_code: @coat_code, own_code, seed: @seed }
+  Fitting { plan, sheets, register: grown.register(), coat_code: @coat_code, own_code, seed: @seed }
 }

@@ -75,9 +75,11 @@ fn expect_true_refits(seed: Int) {
         expect next.svg("p{at}") == fitted.svg("p{at}")
         kept_ids.extend(colors_in(next.svg("p{at}")).keys())
       } else {
-        shapes[at] = Tracer(sewn.pieces[drawn], grown).shapes()
-        expect colors_in(next.svg("p{at}")).keys()
-          == shapes[at].map(shape => "patch-{shape.patch + 1}")
+        shapes[at] = Tracer(sewn.pieces[drawn], grown)
+          .shapes()
+          .map(shape => Shape { patch: grown.original_of(shape.patch), loops: shape.loops })
+        ids = shapes[at].map(shape => "patch-{shape.patch + 1}")
+        expect Set.of(colors_in(next.svg("p{at}")).keys()) == Set.of(ids)
         drawn += 1
       }
     }
@@ -165,4 +167,27 @@ test "patches run on from an edge that used to be open" {
   first = first_fitting(rectangle("a", 80, long_seam, 40), each(1, 2))
   print = paint(first.after(pair(long_seam, 40, 40, 70)).svg("b"))
   expect share_running_on(print, 10.0) >= 0.5 and share_running_on(print, 40.0) == 0.0
+}
+
+// Sews a strip b between a and c, which were first printed with these seams.
+fn with_strip(width: Int, first_seams: Str) -> Fitting {
+  other = rectangle("c", 80, long_seam, 40)
+  first = first_fitting(rectangle("a", 80, long_seam, 40) + other + first_seams, 1)
+  first.after("{pair(long_seam, 40, 40, width)}{other}seam t b.right c.left")
+}
+
+test "both parts of a divided patch keep its id and color, and only a narrow gusset joins them" {
+  width = each(12, 64)
+  print = paint(with_strip(width, "seam s a.right c.left").svg("b"))
+  (left, right) = (column(print, 0.02), column(print, F64(width) - 0.02))
+  expect Set.of(left) == Set.of(right) and Set.of(left).size > 40
+  expect share_running_on(print, 10.0) >= 0.5
+
+  var joined = 0
+  for y in 0..long_seam by 20 {
+    row = List.filled_by(2 * width, x => print.dot_at(vec2(0.25 + F64(x) / 2.0, F64(y) + 0.5)))
+    if left[y] != channel and row.all(dot => dot == row[0]) { joined += 1 }
+  }
+
+  expect if width == 12 { joined > 60 } else { joined == 0 }
 }

@@ -55,7 +55,7 @@ fn describe_join(puppet: Pattern, seam: Seam) -> Text {
 fn count_patches(count: Int) -> Text { count.with_noun("patch", "patches") }
 
 fn describe_first(fitted: Fitting) -> List<Text> {
-  var lines: List<Text> = ["coat {fitted.coat_code}: {count_patches(fitted.colors.size)}"]
+  var lines: List<Text> = ["coat {fitted.coat_code}: {count_patches(fitted.register.colors.size)}"]
   for name, sheet in fitted.sheets {
     lines.push("{name}.svg: {count_patches(sheet.picture.patch_count)}")
   }

@@ -129,7 +129,15 @@ pub fn draw(puppet: Pattern, panel_index: Int, piece: Piece, grown: Coat) -> Pic
   // dart. It's filled with the channels' color, so all that no patch covers is channel.
   outline_path = polygon(corners)
   tracer = Tracer(piece, grown)
-  patches = tracer.shapes().map(shape => draw_shape(shape, grown.colors[shape.patch]))
+  patches = tracer.shapes()
+    .group_by(shape => grown.original_of(shape.patch))
+    .map((patch, parts) => {
+      draw_shape(
+        Shape { patch, loops: parts.flat_map(each => copy each.loops) },
+        grown.colors[patch],
+      )
+    })
+
   dashes = guides.dashes(panel.corners(), puppet.allowance)
   picture: Html = """
     <svg xmlns="http://www.w3.org/2000/svg" width="{width}mm" height="{height}mm" viewBox="{number(left)} {number(top)} {width} {height}">
