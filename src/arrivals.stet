@@ -7,7 +7,24 @@ import ./marks { to_patches }
 
 // A patch, or one part of a divided one. It's the nearest at these pins, and grows on from
 // `sources`.
-pub data Arrival { patch: Size, pins: List<Pin>, sources: List<Reached> }
+pub data Arrival {
+  patch: Size,
+  pins: List<Pin>,
+  sources: List<Reached>,
+  // Small patches keep their own pace on a panel of larger ones, or they'd overrun each other right
+  // at the seam. This is how many times slower that is.
+  slowness: F64,
+}
+
+fn Arrival.spread(self, from: [Reached], reach: F64, edit grower: Grower) -> List<Reached> {
+  scaled = from.map(each => Reached { ..each, distance: each.distance / @slowness })
+  grower.grow_from(scaled, reach / @slowness)
+    .map(each => Reached { ..each, distance: each.distance * @slowness })
+}
+
+pub fn Arrival.grow(self, edit grower: Grower, reach: F64) -> List<Reached> {
+  @spread(@sources, reach, edit grower)
+}
 
 // How far the nearest patch had grown at a pin, and the next nearest.
 fn winner_at(pin: Pin) -> Reached { Reached { spot: pin.spot, distance: pin.sample.distance } }
@@ -16,8 +33,8 @@ fn runner_up_at(pin: Pin) -> Reached {
   Reached { spot: pin.spot, distance: pin.sample.distance + to_patches(pin.sample.mark.lead) }
 }
 
-// Pins in a row that have the same nearest patch. `sources` goes on past both ends.
-type Run { patch: Size, pins: List<Pin>, sources: List<Reached> }
+// An arrival whose pins are all in a row.
+type Run = Arrival
 
 // From the end of a run, its patch is the runner-up for as long as it keeps falling behind.
 fn flank(along: [Pin], start: Int, step: Int) -> List<Reached> {
@@ -32,15 +49,17 @@ fn flank(along: [Pin], start: Int, step: Int) -> List<Reached> {
 }
 
 // A patch that only comes as near as a channel doesn't arrive.
-fn runs_along(along: [Pin]) -> List<Run> {
+fn runs_along(along: [Pin], sizes: Map<Int, F64>) -> List<Run> {
   var runs = List<Run>(), start = 0
   for pins in along.chunks_by(pin => pin.sample.mark.patch) {
     if pins.any(pin => pin.sample.mark.owner() is not none) {
       flanks = flank(along, start - 1, -1) + flank(along, start + pins.size, 1)
+      growth = pins.sum(pin => sizes[pin.spot]) / pins.sum(pin => pin.sample.patch_size)
       runs.push(Run {
         patch: pins[0].sample.mark.patch,
         pins,
         sources: pins.map(winner_at) + flanks,
+        slowness: max(growth, 1.0),
       })
     }
 
@@ -63,7 +82,11 @@ const least_spacing = 0.65
 // A patch that came over a seam has lost its center, and without one its borders would kink there.
 // This puts it back where there's room, at the spot whose distances best fit the pins'.
 fn restore_centers(edit runs: [Run], edit grower: Grower) {
-  misfits = head_starts(runs.flat_map(run => run.pins.map(winner_at)), edit grower)
+  limits = runs.flat_map(run => run.pins.map(pin => {
+    Reached { spot: pin.spot, distance: pin.sample.distance / run.slowness }
+  }))
+
+  misfits = head_starts(limits, edit grower)
 
   // The run that each pin or center belongs to, and its distance there.
   var taken = Map<Int, (Int, F64)>()
@@ -74,19 +97,21 @@ fn restore_centers(edit runs: [Run], edit grower: Grower) {
   for at, edit run in runs {
     if 2 * run.pins.count(pin => pin.sample.slope > 0.0) <= run.pins.size { continue }
     foot = run.pins.min_by(pin => pin.sample.distance) else panic("a run has a pin")
-    choices = grower.grow(foot.spot, foot.sample.distance)
+    choices = grower.grow(foot.spot, foot.sample.distance / run.slowness)
       .map(each => Reached { spot: each.spot, distance: misfits.get(each.spot) else 0.0 })
     center = choices.min_by(each => each.distance) else panic("the foot is a choice")
-    is_crowded = grower.grow(center.spot, least_spacing).any(each => {
-      taken.get(each.spot) is some((other, distance))
-        and other != at
-        and each.distance + distance < least_spacing
-    })
+    is_crowded = run.spread([Reached { ..center, distance: 0.0 }], least_spacing, edit grower)
+      .any(each => {
+        taken.get(each.spot) is some((other, distance))
+          and other != at
+          and each.distance + distance < least_spacing
+      })
 
     if is_crowded { continue }
 
+    // The cloth's waviness is new, so no spot fits exactly. Half the misfit splits the difference.
     taken[center.spot] = (at, 0.0)
-    run.sources.push(Reached { ..center, distance: center.distance / 2.0 })
+    run.sources.push(Reached { ..center, distance: center.distance * run.slowness / 2.0 })
   }
 }
 
@@ -96,7 +121,7 @@ fn join_runs(runs: [Run], edit grower: Grower) -> List<Arrival> {
   var sets = graph.UnionFind.new(), earlier_runs = Map<(Int, Size), Size>()
   for at, run in runs {
     starts = run.pins.map(pin => Reached { spot: pin.spot, distance: 0.0 })
-    for near in grower.grow_from(starts, least_spacing) {
+    for near in run.spread(starts, least_spacing, edit grower) {
       if earlier_runs.get((near.spot, run.patch)) is some(earlier) { _ = sets.union(at, earlier) }
     }
 
@@ -105,8 +130,7 @@ fn join_runs(runs: [Run], edit grower: Grower) -> List<Arrival> {
 
   var joined = Map<Size, Arrival>()
   for at, run in runs {
-    edit arrival =
-      joined.get_or_insert(sets.find(at), Arrival { patch: run.patch, pins: [], sources: [] })
+    edit arrival = joined.get_or_insert(sets.find(at), Arrival { ..run, pins: [], sources: [] })
     arrival.pins.extend(run.pins)
     arrival.sources.extend(run.sources)
   }
@@ -114,13 +138,15 @@ fn join_runs(runs: [Run], edit grower: Grower) -> List<Arrival> {
   joined.values()
 }
 
-pub fn find(pins: [List<Pin>], edit grower: Grower) -> List<Arrival> {
-  var runs = pins.flat_map(along => runs_along(along))
+// `sizes` has the patch size that's wanted at each pin's spot.
+pub fn find(pins: [List<Pin>], sizes: Map<Int, F64>, edit grower: Grower) -> List<Arrival> {
+  var runs = pins.flat_map(along => runs_along(along, sizes))
   restore_centers(edit runs, edit grower)
   join_runs(runs, edit grower)
 }
 
-// The spots from which a new patch would get to a pin sooner than the runner-up there did.
-pub fn crowded_spots(pins: [List<Pin>], edit grower: Grower) -> Set<Int> {
-  Set.of(head_starts(pins.flat_map(along => along.map(runner_up_at)), edit grower).keys())
+// The spots from which a new patch would get to a pin sooner than the runner-up there did, and how
+// much sooner.
+pub fn crowded_spots(pins: [List<Pin>], edit grower: Grower) -> Map<Int, F64> {
+  head_starts(pins.flat_map(along => along.map(runner_up_at)), edit grower)
 }

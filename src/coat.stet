@@ -1,7 +1,7 @@
 // Scatters patch centers over the sewn cloth, grows them, and gives each patch its color.
 import random
 import splitmix
-import ./arrivals
+import ./arrivals { Arrival }
 import ./cloth { Cloth, Piece }
 import ./growth { Ground, Grower, Reached }
 import ./marks { Distance, Mark, Race, one_patch }
@@ -13,8 +13,9 @@ import ./rim { Sample }
 // patch and its share of the channels cover about a square of the patch size.
 const center_spacing = 830_000
 
-// A center that would crowd the patches of a kept panel is only put this far from any other.
-const crowded_spacing = 1_100_000
+// A center that would crowd the patches of a kept panel is only put this far from any other. It
+// starts late to leave them room, by no more than the extra spacing.
+const crowded_spacing = 1_300_000
 
 const channel_width = 0.09
 
@@ -49,8 +50,8 @@ pub data Coat {
   marks: List<Mark>,
   colors: List<Color>,
   code: Text,
-  // How far each spot is from its nearest patch's center.
-  distances: List<Distance> = [],
+  // For each piece, a sample at each vertex of its rim.
+  rims: List<List<Sample>> = [],
   // The parts of a divided patch have their own numbers, so that a channel can run between them.
   // This leads from each later part to the patch whose id it bears.
   originals: Map<Int, Int> = Map(),
@@ -73,22 +74,6 @@ fn Register.add_part_of(edit self, patch: Size) -> Size {
   @add_patch(@colors[patch])
 }
 
-// Returns a sample for each vertex on a piece's rim.
-pub fn Coat.rim_samples(self, piece: Piece) -> List<Sample> {
-  piece.mesh.rim_sides.map(side => {
-    vertices = [side, next_side(side), previous_side(side)].map(each => piece.mesh.starts[each])
-    places = vertices.map(vertex => piece.mesh.places[vertex])
-    distances = vertices.map(vertex => marks.to_patches(@distances[piece.spots[vertex]]))
-
-    // The slope is measured from the rim straight to the triangle's third corner.
-    (along, inward) = (places[1] - places[0], places[2] - places[0])
-    share = along.dot(inward) / along.length_squared()
-    rise = distances[2] - distances[0] - share * (distances[1] - distances[0])
-    slope = rise * along.length() / along.cross(inward)
-    Sample { mark: @marks[piece.spots[vertices[0]]], distance: distances[0], slope }
-  })
-}
-
 fn code_for(spot_marks: [Mark]) -> Text {
   var hash: u64 = 0
   for mark in spot_marks { hash = splitmix.mix(hash +% u64(mark.lead + mark.margin)) }
@@ -97,6 +82,47 @@ fn code_for(spot_marks: [Mark]) -> Text {
 
 fn to_distance(patches: F64) -> Distance {
   Distance((patches * F64(one_patch)).to_int() else panic("a distance is within the reach"))
+}
+
+// Patches spread along a seam on its quicker side, so they have the larger of its two sizes.
+fn sizes_on_rims(panels: [Panel], sewn: Cloth) -> Map<Int, F64> {
+  var sizes = Map<Int, F64>()
+  for index, piece in sewn.pieces {
+    for vertex in 0..piece.mesh.rim_sides.size {
+      edit size = sizes.get_or_insert(piece.spots[vertex], 0.0)
+      size = max(size, panels[index].patch_size_at(piece.mesh.places[vertex]))
+    }
+  }
+
+  sizes
+}
+
+// How fast the distance to the nearest center rises, straight inward from a side on the rim.
+fn slope_inside(piece: Piece, side: Int, races: [Race]) -> F64 {
+  vertices = [side, next_side(side), previous_side(side)].map(each => piece.mesh.starts[each])
+  places = vertices.map(vertex => piece.mesh.places[vertex])
+  distances = vertices.map(vertex => marks.to_patches(races[piece.spots[vertex]].first))
+  (along, inward) = (places[1] - places[0], places[2] - places[0])
+  share = along.dot(inward) / along.length_squared()
+  rise = distances[2] - distances[0] - share * (distances[1] - distances[0])
+  rise * along.length() / along.cross(inward)
+}
+
+// What a kept panel shows at each spot that's sewn to one. Where separate points of kept cloth are
+// sewn to one spot, it can only match one of them.
+fn pinned_samples(sewn: Cloth, arrived: [Arrival]) -> Map<Int, Sample> {
+  var samples = Map<Int, Sample>()
+  for along in sewn.pins {
+    for pin in along { samples[pin.spot] = pin.sample }
+  }
+
+  for Arrival { patch, pins, .. } in arrived {
+    for pin in pins {
+      samples[pin.spot] = Sample { ..pin.sample, mark: Mark { ..pin.sample.mark, patch } }
+    }
+  }
+
+  samples
 }
 
 fn enter_races(edit races: [Race], patch: Size, grown: [Reached]) {
@@ -125,18 +151,23 @@ pub fn Coat.new(
   reach = marks.to_patches(widest + marks.max_lead)
   var grower = Grower(ground)
   var races = List.filled(sewn.spot_count, Race.new())
-  var arrived = arrivals.find(sewn.pins, edit grower), numbers = Set<Size>()
+  rim_sizes = sizes_on_rims(panels, sewn)
+  var arrived = arrivals.find(sewn.pins, rim_sizes, edit grower), numbers = Set<Size>()
   for edit arrival in arrived {
     if not numbers.add(arrival.patch) { arrival.patch = register.add_part_of(arrival.patch) }
-    enter_races(edit races, arrival.patch, grower.grow_from(arrival.sources, reach))
+    enter_races(edit races, arrival.patch, arrival.grow(edit grower, reach))
   }
 
   crowded = arrivals.crowded_spots(sewn.pins, edit grower)
-  for (spacing, is_crowded) in [(center_spacing, false), (crowded_spacing, true)] {
-    for center in candidates {
-      if races[center].first <= spacing or crowded.has(center) != is_crowded { continue }
+  roomy = candidates.filter(spot => not crowded.has(spot))
+  tight = crowded.keys().sorted_by(spot => crowded[spot])
+  for (spacing, centers) in [(center_spacing, roomy), (crowded_spacing, tight)] {
+    for center in centers {
+      if races[center].first <= spacing { continue }
       patch = register.add_patch(random_color(edit rng))
-      enter_races(edit races, patch, grower.grow(center, reach))
+      delay = min(crowded.get(center) else 0.0, marks.to_patches(spacing - center_spacing))
+      grown = grower.grow_from([Reached { spot: center, distance: delay }], reach)
+      enter_races(edit races, patch, grown)
     }
   }
 
@@ -144,22 +175,17 @@ pub fn Coat.new(
     races[spot].mark(to_distance(widths[spot])) else panic("every spot was a candidate")
   })
 
-  // Where separate points of kept cloth are sewn to one spot, it can only match one of them.
-  for along in sewn.pins {
-    for pin in along { spot_marks[pin.spot] = pin.sample.mark }
-  }
+  pinned = pinned_samples(sewn, arrived)
+  for spot, sample in pinned { spot_marks[spot] = sample.mark }
 
-  for arrival in arrived {
-    for pin in arrival.pins {
-      spot_marks[pin.spot] = Mark { ..pin.sample.mark, patch: arrival.patch }
-    }
-  }
+  rims = sewn.pieces.map(piece => piece.mesh.rim_sides.map(side => {
+    spot = piece.spots[piece.mesh.starts[side]]
+    slope = slope_inside(piece, side, races)
+    if pinned.get(spot) is some(sample) { return Sample { ..sample, slope } }
+    distance = marks.to_patches(races[spot].first)
+    Sample { mark: spot_marks[spot], distance, slope, patch_size: rim_sizes[spot] }
+  }))
 
-  Coat {
-    marks: spot_marks,
-    colors: register.colors,
-    code: code_for(spot_marks),
-    distances: races.map(race => race.first),
-    originals: register.originals,
-  }
+  Register { colors, originals } = take register
+  Coat { marks: spot_marks, colors, code: code_for(spot_marks), rims, originals }
 }

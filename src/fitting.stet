@@ -22,8 +22,8 @@ pub type Fitting {
   seed: Int,
 }
 
-fn draw_sheet(puppet: Pattern, index: Int, piece: cloth.Piece, grown: Coat) -> Sheet {
-  samples = grown.rim_samples(piece)
+fn draw_sheet(puppet: Pattern, index: Int, sewn: Cloth, piece_index: Int, grown: Coat) -> Sheet {
+  (piece, samples) = (sewn.pieces[piece_index], grown.rims[piece_index])
   Sheet {
     picture: picture.draw(puppet, index, piece, grown),
     rim: Rim(puppet.panels[index], piece.mesh.places[..samples.size], samples),
@@ -35,7 +35,7 @@ pub fn Fitting.new(puppet: Pattern, seed: Int, max_vertices: Int) -> Fitting use
   grown = Coat(puppet.panels, sewn, seed)
   var sheets = Map<Text, Sheet>()
   for index, panel in puppet.panels {
-    sheets[panel.name] = draw_sheet(puppet, index, sewn.pieces[index], grown)
+    sheets[panel.name] = draw_sheet(puppet, index, sewn, index, grown)
   }
 
   Fitting {
@@ -102,7 +102,7 @@ pub fn Fitting.refit(self, puppet: Pattern, max_vertices: Int) -> Fitting uses n
     if plan.statuses[index] is :kept {
       sheets[panel.name] = @sheets[panel.name]
     } else {
-      sheets[panel.name] = draw_sheet(puppet, index, sewn.pieces[drawn], grown)
+      sheets[panel.name] = draw_sheet(puppet, index, sewn, drawn, grown)
       drawn += 1
     }
   }

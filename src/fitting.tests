@@ -191,3 +191,10 @@ test "both parts of a divided patch keep its id and color, and only a narrow gus
 
   expect if width == 12 { joined > 60 } else { joined == 0 }
 }
+
+test "small patches run on into a panel whose own have become larger, and stay small" {
+  first = first_fitting(pair(long_seam, 40, 40, 50), 1)
+  print = paint(first.after(pair(long_seam, 40, each(100, 400), 600)).svg("b"))
+  expect share_running_on(print, 2.0) > 0.85 and share_running_on(print, 10.0) >= 0.5
+  expect share_running_on(print, 50.0) < 0.1
+}

@@ -10,7 +10,9 @@ pub data Sample {
   // How many patches the mark's patch had grown to get there.
   distance: F64,
   // How fast that rises on the way into the panel. It's positive if the patch came over a seam.
-  slope: F64 = 0.0,
+  slope: F64,
+  // The size, in millimeters, that the patches there were grown at.
+  patch_size: F64,
 }
 
 fn Sample.mix(self, other: Sample, share: F64) -> Sample {
@@ -18,6 +20,7 @@ fn Sample.mix(self, other: Sample, share: F64) -> Sample {
     mark: @mark.mix(other.mark, share),
     distance: @distance + share * (other.distance - @distance),
     slope: @slope + share * (other.slope - @slope),
+    patch_size: @patch_size + share * (other.patch_size - @patch_size),
   }
 }
 
