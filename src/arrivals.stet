@@ -150,3 +150,16 @@ pub fn find(pins: [List<Pin>], sizes: Map<Int, F64>, edit grower: Grower) -> Lis
 pub fn crowded_spots(pins: [List<Pin>], edit grower: Grower) -> Map<Int, F64> {
   head_starts(pins.flat_map(along => along.map(runner_up_at)), edit grower)
 }
+
+// How much a center may crowd the pins, if it's needed to keep a channel open.
+const rival_leeway = 0.08
+
+// Where a channel lies along a seam, the patch on its far side is gone. These are the spots from
+// which a new one would take its place, best first.
+pub fn rival_spots(pins: [List<Pin>], crowded: Map<Int, F64>, edit grower: Grower) -> List<Int> {
+  in_channels = pins.map(along => along.filter(pin => pin.sample.mark.owner() is none))
+  near = crowded_spots(in_channels, edit grower)
+  near.keys()
+    .filter(spot => (crowded.get(spot) else 0.0) <= rival_leeway)
+    .sorted_by(spot => -near[spot])
+}

@@ -159,9 +159,10 @@ pub fn Coat.new(
   }
 
   crowded = arrivals.crowded_spots(sewn.pins, edit grower)
+  rivals = arrivals.rival_spots(sewn.pins, crowded, edit grower)
   roomy = candidates.filter(spot => not crowded.has(spot))
   tight = crowded.keys().sorted_by(spot => crowded[spot])
-  for (spacing, centers) in [(center_spacing, roomy), (crowded_spacing, tight)] {
+  for (spacing, centers) in [(center_spacing, rivals + roomy), (crowded_spacing, tight)] {
     for center in centers {
       if races[center].first <= spacing { continue }
       patch = register.add_patch(random_color(edit rng))

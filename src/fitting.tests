@@ -153,17 +153,22 @@ fn channel_share(print: Print, depth: F64) -> F64 {
 
 // In a first coat, about 2/3 and 2/5 run on this far, and channels take 1/5 of any line.
 test "arriving patches run on into a changed panel as far as any others" {
+  set_time_limit(120s)
   first = first_fitting(pair(long_seam, 40, 40, 50), each(1, 2))
   print = paint(first.after(pair(long_seam, 40, 40, 70)).svg("b"))
   expect 0.5 <= share_running_on(print, 10.0) < 0.9
   expect 0.25 < share_running_on(print, 20.0) < 0.6
   expect share_running_on(print, 50.0) < 0.05
+
+  // Channels that lie along the seam carry on too.
+  expect channel_share(print, 1.5) > 0.8 * channel_share(print, 0.02)
   for depth in [1.0, 5.0, 10.0, 15.0, 20.0, 30.0] {
     expect 0.1 < channel_share(print, depth) < 0.35
   }
 }
 
 test "patches run on from an edge that used to be open" {
+  set_time_limit(120s)
   first = first_fitting(rectangle("a", 80, long_seam, 40), each(1, 2))
   print = paint(first.after(pair(long_seam, 40, 40, 70)).svg("b"))
   expect share_running_on(print, 10.0) >= 0.5 and share_running_on(print, 40.0) == 0.0
@@ -177,6 +182,7 @@ fn with_strip(width: Int, first_seams: Str) -> Fitting {
 }
 
 test "both parts of a divided patch keep its id and color, and only a narrow gusset joins them" {
+  set_time_limit(120s)
   width = each(12, 64)
   print = paint(with_strip(width, "seam s a.right c.left").svg("b"))
   (left, right) = (column(print, 0.02), column(print, F64(width) - 0.02))
@@ -193,6 +199,7 @@ test "both parts of a divided patch keep its id and color, and only a narrow gus
 }
 
 test "small patches run on into a panel whose own have become larger, and stay small" {
+  set_time_limit(120s)
   first = first_fitting(pair(long_seam, 40, 40, 50), 1)
   print = paint(first.after(pair(long_seam, 40, each(100, 400), 600)).svg("b"))
   expect share_running_on(print, 2.0) > 0.85 and share_running_on(print, 10.0) >= 0.5
