@@ -16,7 +16,7 @@ pub data Arrival {
   slowness: F64,
 }
 
-fn Arrival.spread(self, from: [Reached], reach: F64, edit grower: Grower) -> List<Reached> {
+pub fn Arrival.spread(self, from: [Reached], reach: F64, edit grower: Grower) -> List<Reached> {
   scaled = from.map(each => Reached { ..each, distance: each.distance / @slowness })
   grower.grow_from(scaled, reach / @slowness)
     .map(each => Reached { ..each, distance: each.distance * @slowness })

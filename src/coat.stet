@@ -2,9 +2,10 @@
 import random
 import splitmix
 import ./arrivals { Arrival }
+import ./blending
 import ./cloth { Cloth, Piece }
 import ./growth { Ground, Grower, Reached }
-import ./marks { Distance, Mark, Race, one_patch }
+import ./marks { Mark, Race, to_distance }
 import ./mesh { next_side, previous_side }
 import ./panel { Panel }
 import ./rim { Sample }
@@ -78,10 +79,6 @@ fn code_for(spot_marks: [Mark]) -> Text {
   var hash: u64 = 0
   for mark in spot_marks { hash = splitmix.mix(hash +% u64(mark.lead + mark.margin)) }
   (hash >> 40).hex(6)
-}
-
-fn to_distance(patches: F64) -> Distance {
-  Distance((patches * F64(one_patch)).to_int() else panic("a distance is within the reach"))
 }
 
 // Patches spread along a seam on its quicker side, so they have the larger of its two sizes.
@@ -177,6 +174,8 @@ pub fn Coat.new(
   })
 
   pinned = pinned_samples(sewn, arrived)
+  blending.ease_channels(edit spot_marks, pinned, edit grower)
+  blending.hold_arrivals(edit spot_marks, arrived, edit grower)
   for spot, sample in pinned { spot_marks[spot] = sample.mark }
 
   rims = sewn.pieces.map(piece => piece.mesh.rim_sides.map(side => {

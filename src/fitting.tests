@@ -205,3 +205,8 @@ test "small patches run on into a panel whose own have become larger, and stay s
   expect share_running_on(print, 2.0) > 0.85 and share_running_on(print, 10.0) >= 0.5
   expect share_running_on(print, 50.0) < 0.1
 }
+
+test "patches aren't cut off flat on a narrow strip between panels that never met" {
+  set_time_limit(120s)
+  expect share_running_on(paint(with_strip(10, "").svg("b")), 1.5) > 0.85
+}

@@ -8,6 +8,10 @@ pub type Distance = Int where 0 <= it <= out_of_reach
 
 pub fn to_patches(distance: Int) -> F64 { F64(distance) / F64(one_patch) }
 
+pub fn to_distance(patches: F64) -> Distance {
+  Distance((patches * F64(one_patch)).to_int() else panic("a distance is within the reach"))
+}
+
 // How near the three nearest patches are to a spot, and which is the nearest.
 pub type Race {
   pub readonly winner: Size? = none,

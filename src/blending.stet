@@ -1,0 +1,60 @@
+// Patches that are grown afresh don't quite agree with the pins, most of all between kept panels
+// that are close together. This spreads the difference out, so no border takes a step at the seam.
+import ./arrivals { Arrival }
+import ./growth { Grower, Reached }
+import ./marks { Mark, Race, max_lead, to_distance, to_patches }
+import ./rim { Sample }
+
+// A lead falls fastest when two patches grow straight at each other.
+const steepest_fall = 2.0
+
+// Lets each arriving patch round off, by keeping its lead from falling faster than any other's can.
+pub fn hold_arrivals(edit spot_marks: [Mark], arrived: [Arrival], edit grower: Grower) {
+  // The distances in these races say how far a patch's lead may have fallen below `max_lead`.
+  var races = Map<Int, Race>()
+  for arrival in arrived {
+    starts = arrival.pins.map(pin => {
+      Reached {
+        spot: pin.spot,
+        distance: to_patches(max_lead - pin.sample.mark.lead) / steepest_fall,
+      }
+    })
+
+    for near in arrival.spread(starts, to_patches(2 * max_lead) / steepest_fall, edit grower) {
+      races.get_or_insert(near.spot, Race.new())
+        .enter(arrival.patch, to_distance(steepest_fall * near.distance))
+    }
+  }
+
+  for spot, race in races {
+    patch = race.winner else panic("a patch entered the race")
+    held = min(max_lead - race.first, (race.second - race.first) / 2)
+    edit mark = spot_marks[spot]
+    if mark.patch == patch {
+      mark.lead = max(mark.lead, held)
+    } else if held > 0 {
+      mark = Mark { ..mark, patch, lead: held }
+    } else {
+      mark.lead = min(mark.lead, -held)
+    }
+  }
+}
+
+// Where a patch has grown over a pin that's in a channel, this trims it back by less and less on
+// the way in. Otherwise the channel would be left as a thin cut along the seam.
+pub fn ease_channels(edit spot_marks: [Mark], pinned: Map<Int, Sample>, edit grower: Grower) {
+  var overruns = Map<Size, List<Reached>>()
+  for spot, sample in pinned {
+    patch = spot_marks[spot].owner() else continue
+    if sample.mark.owner() is not none { continue }
+    excess = to_patches(spot_marks[spot].level(patch) - sample.mark.level(patch))
+    overruns.get_or_insert(patch, []).push(Reached { spot, distance: -excess })
+  }
+
+  for patch, starts in overruns {
+    for near in grower.grow_from(starts, 0.0) {
+      edit mark = spot_marks[near.spot]
+      if mark.patch == patch { mark.lead = max(mark.lead - to_distance(-near.distance), 0) }
+    }
+  }
+}
