@@ -1,7 +1,7 @@
 // Patches that are grown afresh don't quite agree with the pins, most of all between kept panels
 // that are close together. This spreads the difference out, so no border takes a step at the seam.
 import ./arrivals { Arrival }
-import ./growth { Grower, Reached }
+import ./growth { Ground, Grower, Reached }
 import ./marks { Mark, Race, max_lead, to_distance, to_patches }
 import ./rim { Sample }
 
@@ -55,6 +55,26 @@ pub fn ease_channels(edit spot_marks: [Mark], pinned: Map<Int, Sample>, edit gro
     for near in grower.grow_from(starts, 0.0) {
       edit mark = spot_marks[near.spot]
       if mark.patch == patch { mark.lead = max(mark.lead - to_distance(-near.distance), 0) }
+    }
+  }
+}
+
+// Turns a bit of an arriving patch into channel if it's cut off from where the patch grew from.
+pub fn sweep_crumbs(edit spot_marks: [Mark], arrived: [Arrival], ground: Ground) {
+  var attached = Set<Int>()
+  for arrival in arrived {
+    var waiting = arrival.sources.map(source => source.spot)
+    while waiting.pop() is some(spot) {
+      if spot_marks[spot].owner() == arrival.patch and attached.add(spot) {
+        waiting.append(ground.spots_around(spot))
+      }
+    }
+  }
+
+  patches = Set.of(arrived.map(arrival => arrival.patch))
+  for spot, edit mark in spot_marks {
+    if mark.owner() is some(patch) and patches.has(patch) and not attached.has(spot) {
+      mark.lead = mark.margin
     }
   }
 }

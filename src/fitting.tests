@@ -210,3 +210,16 @@ test "patches aren't cut off flat on a narrow strip between panels that never me
   set_time_limit(120s)
   expect share_running_on(paint(with_strip(10, "").svg("b")), 1.5) > 0.85
 }
+
+test "an arriving patch leaves no loose crumbs in a gusset" {
+  set_time_limit(120s)
+  fitted = with_strip(16, "seam s a.right c.left")
+  arriving = colors_in(fitted.svg("a"))
+  for line in fitted.svg("b").lines() {
+    [_, id, _, _, _, path, _] = line.split('"').list() else continue
+    if not arriving.has(id) { continue }
+    for corners in path.split('M').list()[1..] {
+      expect corners.words().any(word => word.cut(',').0 is "0" | "16")
+    }
+  }
+}

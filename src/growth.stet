@@ -45,6 +45,13 @@ pub fn Ground.new(panels: [Panel], sewn: Cloth) -> Ground {
 
 pub fn Ground.spot_count(self) -> Int { @offsets.size - 1 }
 
+// The corners of every triangle that has this spot.
+pub fn Ground.spots_around(self, spot: Int) -> List<Int> {
+  @corners[@offsets[spot]..@offsets[spot + 1]].flat_map(
+    corner => copy @triangles[corner / 3].spots[..]
+  )
+}
+
 // Returns a number for each spot, from -1 to 1, that changes smoothly over the cloth and its seams.
 // More rounds of smoothing give wider bumps. The mesh is finer where patches are smaller, so the
 // bumps keep in proportion to the patches.
