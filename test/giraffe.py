@@ -1,8 +1,9 @@
 #!/usr/bin/env python3
-# Draws the life-size giraffe with the built program, $PROGRAM, and checks the saved pictures against
-# the pattern file. It reads both for itself, and shares no code with the program.
+# Draws and refits the life-size giraffe with the built program, $PROGRAM, and checks the saved
+# pictures against the pattern file. It reads both for itself, and shares no code with the program.
 import math
 import os
+import re
 import subprocess
 import sys
 from pathlib import Path
@@ -94,14 +95,31 @@ def check_side(seam, edge, patches, facing_edge, facing_patches):
     assert crossing, f"seam {seam}: no patch crosses it"
 
 
-example = Path(__file__).resolve().parent.parent / "examples" / "giraffe.txt"
-pattern = Path(sys.argv[1]) if sys.argv[1:] else example
-subprocess.run([os.environ["PROGRAM"], pattern, "coat"], check=True)
-panels, seams = read_pattern(pattern)
-assert sorted(os.listdir("coat")) == sorted(f"{name}.svg" for name in panels)
+def check_coat(pattern, folder, *options):
+    """Draws a coat and checks all of its seams. Returns the lines that were printed."""
+    printed = subprocess.check_output([os.environ["PROGRAM"], pattern, folder, *options], text=True)
+    panels, seams = read_pattern(pattern)
+    assert sorted(os.listdir(folder)) == sorted(f"{name}.svg" for name in panels)
 
-patches = {name: read_patches(f"coat/{name}.svg") for name in panels}
-for seam, *sides in seams:
-    first, second = [(panels[panel][edge], patches[panel]) for panel, edge in sides]
-    check_side(seam, *first, *second)
-    check_side(seam, *second, *first)
+    patches = {name: read_patches(f"{folder}/{name}.svg") for name in panels}
+    for seam, *sides in seams:
+        first, second = [(panels[panel][edge], patches[panel]) for panel, edge in sides]
+        check_side(seam, *first, *second)
+        check_side(seam, *second, *first)
+
+    return printed.splitlines()
+
+
+example = Path(__file__).resolve().parent.parent / "examples" / "giraffe.txt"
+check_coat(Path(sys.argv[1]) if sys.argv[1:] else example, "coat")
+if sys.argv[1:]:
+    sys.exit()
+
+# Lengthening the forelegs changes just their four pictures.
+longer = Path("longer.txt")
+longer.write_text(re.sub(r"(1\d\d0),4800", r"\1,4950", example.read_text()))
+printed = check_coat(longer, "refit", "--after", example)
+assert printed[0] == "coat b69170, refit 1: 12 kept, 4 to print"
+for name in os.listdir("refit"):
+    is_same = Path("refit", name).read_bytes() == Path("coat", name).read_bytes()
+    assert is_same != name.startswith("fore-"), name
