@@ -59,21 +59,52 @@ pub fn ease_channels(edit spot_marks: [Mark], pinned: Map<Int, Sample>, edit gro
   }
 }
 
-// Turns a bit of an arriving patch into channel if it's cut off from where the patch grew from.
-pub fn sweep_crumbs(edit spot_marks: [Mark], arrived: [Arrival], ground: Ground) {
-  var attached = Set<Int>()
-  for arrival in arrived {
-    var waiting = arrival.sources.map(source => source.spot)
-    while waiting.pop() is some(spot) {
-      if spot_marks[spot].owner() == arrival.patch and attached.add(spot) {
-        waiting.append(ground.spots_around(spot))
+// The spots of a patch that are joined to any of these, and haven't been seen yet.
+fn flood(
+  spot_marks: [Mark],
+  patch: Size,
+  take waiting: List<Int>,
+  ground: Ground,
+  edit seen: Set<Int>,
+) -> List<Int> {
+  var found = List<Int>()
+  while waiting.pop() is some(spot) {
+    if spot_marks[spot].owner() == patch and seen.add(spot) {
+      found.push(spot)
+      waiting.append(ground.spots_around(spot))
+    }
+  }
+
+  found
+}
+
+// Only what's joined to a seam keeps an arriving patch's id. If its center has been cut off, that
+// becomes a new patch, and any other loose bit becomes channel.
+pub fn sweep_loose_parts(
+  edit spot_marks: [Mark],
+  arrived: [Arrival],
+  pinned: Map<Int, Sample>,
+  ground: Ground,
+  add_patch: fn() -> Size,
+) {
+  var seen = Set<Int>()
+  for Arrival { patch, pins, sources, .. } in arrived {
+    _ = flood(spot_marks, patch, pins.map(pin => pin.spot), ground, edit seen)
+    for source in sources {
+      body = flood(spot_marks, patch, [source.spot], ground, edit seen)
+      if body.is_empty() { continue }
+      added = add_patch()
+      for spot in body.flat_map(each => ground.spots_around(each)) {
+        if spot_marks[spot].patch == patch and not pinned.has(spot) {
+          spot_marks[spot].patch = added
+        }
       }
     }
   }
 
   patches = Set.of(arrived.map(arrival => arrival.patch))
   for spot, edit mark in spot_marks {
-    if mark.owner() is some(patch) and patches.has(patch) and not attached.has(spot) {
+    if mark.owner() is some(patch) and patches.has(patch) and not seen.has(spot) {
       mark.lead = mark.margin
     }
   }

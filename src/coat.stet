@@ -177,7 +177,9 @@ pub fn Coat.new(
   blending.ease_channels(edit spot_marks, pinned, edit grower)
   blending.hold_arrivals(edit spot_marks, arrived, edit grower)
   for spot, sample in pinned { spot_marks[spot] = sample.mark }
-  blending.sweep_crumbs(edit spot_marks, arrived, ground)
+  blending.sweep_loose_parts(edit spot_marks, arrived, pinned, ground, () => {
+    register.add_patch(random_color(edit rng))
+  })
 
   rims = sewn.pieces.map(piece => piece.mesh.rim_sides.map(side => {
     spot = piece.spots[piece.mesh.starts[side]]
