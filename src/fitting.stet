@@ -88,7 +88,18 @@ fn Fitting.regrow(self, next: Plan) -> (Cloth, Coat) {
   (sewn, grown)
 }
 
+spec fn has_same_picture(name: Str, before: Map<Text, Sheet>, after: Map<Text, Sheet>) -> Bool {
+  before.has(name) and after.has(name) and after[name].picture.svg == before[name].picture.svg
+}
+
 pub fn Fitting.refit(self, puppet: Pattern, max_vertices: Int) -> Fitting uses nothing {
+  // A kept panel's picture never changes.
+  claim if succeeds {
+    result.plan.statuses.size == puppet.panels.size and every at, panel in puppet.panels {
+      if result.plan.statuses[at] is :kept { has_same_picture(panel.name, @sheets, result.sheets) }
+    }
+  }
+
   // The limit is on the whole pattern by itself, whichever panels are kept.
   _ = Cloth(puppet, max_vertices)
 
@@ -99,12 +110,13 @@ pub fn Fitting.refit(self, puppet: Pattern, max_vertices: Int) -> Fitting uses n
 
   var sheets = Map<Text, Sheet>(), drawn = 0
   for index, panel in puppet.panels {
-    if plan.statuses[index] is :kept {
-      sheets[panel.name] = @sheets[panel.name]
-    } else {
-      sheets[panel.name] = draw_sheet(puppet, index, sewn, drawn, grown)
-      drawn += 1
-    }
+    if plan.statuses[index] is :kept { continue }
+    sheets[panel.name] = draw_sheet(puppet, index, sewn, drawn, grown)
+    drawn += 1
+  }
+
+  for index, panel in puppet.panels {
+    if plan.statuses[index] is :kept { sheets[panel.name] = @sheets[panel.name] }
   }
 
   Fitting { plan, sheets, register: grown.register(), coat_code: @coat_code, own_code, seed: @seed }

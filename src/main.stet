@@ -10,9 +10,10 @@ import ./pattern { Misfit, Misfits, Pattern, Seam }
 import ./plan { Plan }
 import ./reader
 
-// Nothing is written until the pattern has been read, and its seams and size have been accepted.
+// Nothing is written until the patterns have been read, and their seams and sizes accepted.
 claim before io.save(_, _, _) { reader.read_pattern returned _ and Cloth.new returned _ }
 claim before io.make_folders(_, _) { reader.read_pattern returned _ and Cloth.new returned _ }
+claim before io.save(_, _, _) { reader.read_pattern never failed and Cloth.new never failed }
 claim never uses files except [io.read_text, io.is_same_file, io.make_folders, io.save]
 
 // About how many of the mesh's vertices go to each patch.

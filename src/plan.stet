@@ -30,7 +30,23 @@ pub fn Plan.new(puppet: Pattern) -> Plan {
 
 pub fn Plan.number(self) -> Size { @history.size - 1 }
 
+spec fn is_unaltered(panel: Panel, earlier: Panel) -> Bool {
+  SewingLine(panel).bends == SewingLine(earlier).bends
+    and panel.patch_size == earlier.patch_size
+    and panel.areas == earlier.areas
+}
+
+spec fn suits(status: Status, panel: Panel, earlier: [Panel]) -> Bool {
+  match status {
+    :new => every each in earlier { each.name != panel.name }
+    :changed => any each in earlier { each.name == panel.name and not is_unaltered(panel, each) }
+    :kept | :resewn => any each in earlier { each.name == panel.name and is_unaltered(panel, each) }
+  }
+}
+
 fn compare(panel: Panel, earlier_panels: [Panel]) -> Status {
+  claim suits(result, panel, earlier_panels)
+
   earlier = earlier_panels.first_where(each => each.name == panel.name) else return :new
   is_same = SewingLine(panel).bends == SewingLine(earlier).bends
     and panel.patch_size == earlier.patch_size
@@ -38,8 +54,26 @@ fn compare(panel: Panel, earlier_panels: [Panel]) -> Status {
   if is_same { :kept } else { :changed }
 }
 
+spec fn keeps_both(seam: Seam, statuses: [Status]) -> Bool {
+  statuses.get(seam.first.panel) is some(:kept) and statuses.get(seam.second.panel) is some(:kept)
+}
+
 // `meets` says of each seam whether its panels' printed pictures would meet there.
 fn resew(take statuses: List<Status>, seams: [Seam], meets: [Bool]) -> List<Status> {
+  require meets.size == seams.size
+  claim result.size == (old statuses).size
+
+  // Two kept panels are never sewn together where their pictures wouldn't meet.
+  claim every at, seam in seams { meets[at] or not keeps_both(seam, result) }
+
+  // Only the second panel of such a seam is printed again for it.
+  claim every panel, status in old statuses {
+    result[panel] == status
+      or (status is :kept
+        and result[panel] is :resewn
+        and any at, seam in seams { seam.second.panel == panel and not meets[at] })
+  }
+
   for at, seam in seams {
     if statuses[seam.first.panel] is :kept
         and statuses[seam.second.panel] is :kept
@@ -64,6 +98,9 @@ fn Plan.still_meets(self, join: Join) -> Bool {
 }
 
 pub fn Plan.next(self, puppet: Pattern) -> Plan uses nothing {
+  claim result.statuses.size == puppet.panels.size
+  claim every at, panel in puppet.panels { suits(result.statuses[at], panel, @puppet.panels) }
+
   compared = puppet.panels.map(panel => compare(panel, @puppet.panels))
   sewn = joins_of(puppet)
   meets = List.filled_by(sewn.size, at => {
