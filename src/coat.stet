@@ -128,30 +128,22 @@ fn enter_races(edit races: [Race], patch: Size, grown: [Reached]) {
   }
 }
 
-// Nothing but the seed may vary a coat, or a spoiled panel couldn't be printed again.
-pub fn Coat.new(
-  panels: [Panel],
+// Grows the patches that arrive, and then new ones from centers wherever there's room.
+fn run_races(
   sewn: Cloth,
-  seed: Int,
-  take register: Register = Register {},
-) -> Coat uses nothing {
-  var rng = random.new(i128(seed) + (i128(register.colors.size) << 64))
-  var ground = Ground(panels, sewn)
-  ground.stretch(ground.noise(16, edit rng).map(bump => 1.0 + waviness * bump))
-  widths = ground.noise(5, edit rng).map(bump => channel_width * (1.0 + raggedness * bump))
-
+  arrived: [Arrival],
+  edit grower: Grower,
+  edit register: Register,
+  edit rng: random.Rng,
+) -> List<Race> {
   var candidates = List.filled_by(sewn.spot_count, spot => spot)
   rng.shuffle(edit candidates)
 
   // Each patch grows past any border that it can have, to show its neighbors how near it is.
   widest = if sewn.pins.is_empty() { center_spacing } else { crowded_spacing }
   reach = marks.to_patches(widest + marks.max_lead)
-  var grower = Grower(ground)
   var races = List.filled(sewn.spot_count, Race.new())
-  rim_sizes = sizes_on_rims(panels, sewn)
-  var arrived = arrivals.find(sewn.pins, rim_sizes, edit grower), numbers = Set<Size>()
-  for edit arrival in arrived {
-    if not numbers.add(arrival.patch) { arrival.patch = register.add_part_of(arrival.patch) }
+  for arrival in arrived {
     enter_races(edit races, arrival.patch, arrival.grow(edit grower, reach))
   }
 
@@ -169,6 +161,29 @@ pub fn Coat.new(
     }
   }
 
+  races
+}
+
+// Nothing but the seed may vary a coat, or a spoiled panel couldn't be printed again.
+pub fn Coat.new(
+  panels: [Panel],
+  sewn: Cloth,
+  seed: Int,
+  take register: Register = Register {},
+) -> Coat uses nothing {
+  var rng = random.new(i128(seed) + (i128(register.colors.size) << 64))
+  var ground = Ground(panels, sewn)
+  ground.stretch(ground.noise(16, edit rng).map(bump => 1.0 + waviness * bump))
+  widths = ground.noise(5, edit rng).map(bump => channel_width * (1.0 + raggedness * bump))
+
+  var grower = Grower(ground)
+  rim_sizes = sizes_on_rims(panels, sewn)
+  var arrived = arrivals.find(sewn.pins, rim_sizes, edit grower), numbers = Set<Size>()
+  for edit arrival in arrived {
+    if not numbers.add(arrival.patch) { arrival.patch = register.add_part_of(arrival.patch) }
+  }
+
+  races = run_races(sewn, arrived, edit grower, edit register, edit rng)
   var spot_marks = List.filled_by(races.size, spot => {
     races[spot].mark(to_distance(widths[spot])) else panic("every spot was a candidate")
   })
