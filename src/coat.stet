@@ -128,6 +128,11 @@ fn enter_races(edit races: [Race], patch: Size, grown: [Reached]) {
   }
 }
 
+// Each patch grows past any border that it can have, to show its neighbors how near it is. Borders
+// lie farther out among crowded spots.
+const usual_reach = marks.to_patches(center_spacing + marks.max_lead)
+const crowded_reach = marks.to_patches(crowded_spacing + marks.max_lead)
+
 // Grows the patches that arrive, and then new ones from centers wherever there's room.
 fn run_races(
   sewn: Cloth,
@@ -139,23 +144,24 @@ fn run_races(
   var candidates = List.filled_by(sewn.spot_count, spot => spot)
   rng.shuffle(edit candidates)
 
-  // Each patch grows past any border that it can have, to show its neighbors how near it is.
-  widest = if sewn.pins.is_empty() { center_spacing } else { crowded_spacing }
-  reach = marks.to_patches(widest + marks.max_lead)
   var races = List.filled(sewn.spot_count, Race.new())
   for arrival in arrived {
-    enter_races(edit races, arrival.patch, arrival.grow(edit grower, reach))
+    enter_races(edit races, arrival.patch, arrival.grow(edit grower, crowded_reach))
   }
 
   crowded = arrivals.crowded_spots(sewn.pins, edit grower)
   rivals = arrivals.rival_spots(sewn.pins, crowded, edit grower)
-  roomy = candidates.filter(spot => not crowded.has(spot))
+  starts = crowded.map((spot, _) => Reached { spot, distance: 0.0 })
+  near_crowded = Set.of(grower.grow_from(starts, crowded_reach).map(reached => reached.spot))
+  candidates.retain(spot => not crowded.has(spot))
   tight = crowded.keys().sorted_by(spot => crowded[spot])
-  for (spacing, centers) in [(center_spacing, rivals + roomy), (crowded_spacing, tight)] {
+  rounds = [(center_spacing, rivals), (center_spacing, candidates), (crowded_spacing, tight)]
+  for (spacing, centers) in rounds {
     for center in centers {
       if races[center].first <= spacing { continue }
       patch = register.add_patch(random_color(edit rng))
       delay = min(crowded.get(center) else 0.0, marks.to_patches(spacing - center_spacing))
+      reach = if near_crowded.has(center) { crowded_reach } else { usual_reach }
       grown = grower.grow_from([Reached { spot: center, distance: delay }], reach)
       enter_races(edit races, patch, grown)
     }
