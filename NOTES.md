@@ -2,6 +2,7 @@
 
 ## Open questions
 - May a seam between kept panels creep by 0.4 mm at each of several fittings? Each step is within 0.5 mm of the pattern before, but the printed patches would end up farther apart than rule 11 allows. So for now a point must also be within 0.5 mm of the partner that it had when the later of the two pictures was drawn, or the second panel is `resewn`.
+- Should rims be mended around corners of 8 to 12 degrees too? With an allowance that isn't a whole 0.01 mm, such as 15.875, they can be up to 0.15 mm off. For now those pictures stay byte for byte as they were.
 
 ## Rules that must always hold
 1. A patch that reaches a seam carries on at the same place on the other side, as the same patch, in the same color.
@@ -35,3 +36,5 @@
 - In a refit, the 0.5 mm is measured along the earlier partner's own sewing line, from both sides of the seam, and exactly 0.5 mm is accepted. A seam that takes in any length of a kept edge that was open, or was sewn to another panel, doesn't meet.
 - A refit matches panels by their exact names. One that comes back after a fitting without it is `new`.
 - Patterns are read oldest first, and only the first that's refused is reported.
+- The parts of a divided patch join up across a gusset that's under about two thirds of a patch wide. In a wider one, a channel or other patches lie between them.
+- Arriving patches keep their size on a panel whose own patches are larger. In a strip under about two thirds of a patch wide, those from its two sides share the room, so fewer than half may run on for a quarter of a patch.
