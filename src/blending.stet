@@ -104,8 +104,6 @@ pub fn sweep_loose_parts(
 
   patches = Set.of(arrived.map(arrival => arrival.patch))
   for spot, edit mark in spot_marks {
-    if mark.owner() is some(patch) and patches.has(patch) and not seen.has(spot) {
-      mark.lead = mark.margin
-    }
+    if mark.owner() is some(patch) and patches.has(patch) and not seen.has(spot) { mark.lead = 0 }
   }
 }

@@ -102,6 +102,10 @@ test "through any refits, kept pictures stay, seams meet, and only arriving ids 
   expect_true_refits(seed)
 }
 
+test "a crumb that was swept from a rim is channel to the next refit too" {
+  expect_true_refits(each(129, 1193))
+}
+
 // Two panels, sewn along a seam of this length.
 fn pair(length: Int, a_patches: Int, b_patches: Int, b_width: Int) -> Text {
   rectangle("a", 2 * a_patches, length, a_patches)
