@@ -1,8 +1,7 @@
 # Notes
 
 ## Open questions
-- May a seam between kept panels creep by 0.4 mm at each of several fittings? Each step is within 0.5 mm of the pattern before, but the printed patches would end up farther apart than rule 11 allows. So for now a point must also be within 0.5 mm of the partner that it had when the later of the two pictures was drawn, or the second panel is `resewn`.
-- Should rims be mended around corners of 8 to 12 degrees too? With an allowance that isn't a whole 0.01 mm, such as 15.875, they can be up to 0.15 mm off. For now those pictures stay byte for byte as they were.
+- May a patch change its shade at a seam between panels whose `pale` differs? Paling all of a panel's patches alike would do that, but rule 1 forbids it, and the ticket for `pale` didn't lift that rule. So for now a patch that shows on several panels takes the lowest of their Ps, and one that arrives from a kept panel keeps its printed color. A pale panel that's sewn to a dark one therefore has dark patches along that seam. If SPEC.md's "base color" means the color before paling, rule 1 can be reworded, and each panel paled by itself.
 
 ## Rules that must always hold
 1. A patch that reaches a seam carries on at the same place on the other side, as the same patch, in the same color.
@@ -17,6 +16,8 @@
 10. A kept panel's picture never changes, through any number of refits.
 11. Rules 1 and 2 hold in a refit, with two limits. Between two kept panels, patches meet to within 0.5 mm. Where separate points of kept cloth are sewn into one, they may fail to meet within a tenth of a patch of it.
 12. The same patterns and seed always give the same refit.
+13. In a first coat, `pale` never moves a patch or a channel, or changes an id or the coat's code.
+14. Where every P in every pattern is 0, the output and pictures are byte for byte as they were before there was `pale`, refits included.
 
 ## Other rules
 - Ease is a length in millimeters. Edges that differ by exactly the ease are accepted. Coordinates and lengths are rounded to 0.001 mm, and no number may be over a kilometer.
@@ -29,12 +30,16 @@
 - In an inside corner or a narrow dart, two edges' allowances overlap, and either one's patch may show there. There's no cutting line between them. A notch that would fall on the panel itself isn't shown, and with no allowance there are no notches.
 - A guide is in the cutting line's ink, with dashes and gaps of at most 3 mm. It's 0.5 mm wide, or less where there's no room. It lies just outside the sewing line and touches it, right up to a dart's tip, and shows over both allowances. A picture that needs none has no `guides` element.
 - Pictures round to 0.01 mm. So a guide that's shorter than that is left out, as at a right angle that's off by a hair, and a slit that's narrower than that may not show.
+- Around a corner of 8 to 12 degrees, the allowance's rim may be up to 0.15 mm off if the allowance isn't a whole 0.01 mm, such as 15.875.
 - A program that smooths edges as it draws an SVG, as Chromium does, shows a pale line one pixel wide along the sewing line. That's acceptable.
 - A coat of more than about 10,000 patches, which takes over a minute and some 3 GB, is refused, since a patch size in the wrong unit would otherwise fill the memory. The count is an estimate, and includes the hidden patches of an area that isn't covered. `--max-patches` raises the limit.
 - The seed is 1 unless it's given.
 - Each picture is saved whole, and replaces any of the same name, but never one of the patterns. Other files in the folder are left alone. A run that stops partway may leave pictures of two coats, which their codes tell apart.
 - In a refit, the 0.5 mm is measured along the earlier partner's own sewing line, from both sides of the seam, and exactly 0.5 mm is accepted. A seam that takes in any length of a kept edge that was open, or was sewn to another panel, doesn't meet.
+- Slips don't add up over several fittings. A point must also be within 0.5 mm of the partner that it had when the later of the two pictures was drawn, or the second panel is `resewn`.
 - A refit matches panels by their exact names. One that comes back after a fitting without it is `new`.
 - Patterns are read oldest first, and only the first that's refused is reported.
 - The parts of a divided patch join up across a gusset that's under about two thirds of a patch wide. In a wider one, a channel or other patches lie between them.
 - Arriving patches keep their size on a panel whose own patches are larger. In a strip under about two thirds of a patch wide, those from its two sides share the room, so fewer than half may run on for a quarter of a patch.
+- P may have leading zeros, so `pale 040` is `pale 40`, and is printed that way.
+- Refits whose patterns differ only in a P have different second codes in their captions.
