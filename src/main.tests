@@ -499,3 +499,18 @@ test "an earlier pattern that's missing, or would be replaced, exits with 2" wit
       == CommandResult { exit_code: 2, stderr: "giraffe: \"x\": no such file or folder\n" }
   })
 }
+
+test "a mistake in a pale is reported by its line" with scenarios {
+  rim = "edge rim 0,0 120,0 60,180 0,0\n"
+  tail = "panel tail patches 30 pale 91\nedge rim 0,0 80,0 40,200 0,0\n"
+  mirrors = "panel ear2 mirrors ear pale 12\npanel ear3 mirrors ear2 pale 12.5\n"
+  (text, line, word) = each(
+    ("panel ear patches 30 pale 1\n{rim}{tail}", 3, "91"),
+    ("panel ear patches 30\n{rim}{mirrors}", 4, "12.5"),
+  )
+  stderr = "giraffe: line {line}: pale must be a whole number from 0 to 90, so {word} won't do\n"
+  with_pattern(text, () => {
+    expect run_command("in out") == CommandResult { exit_code: 1, stderr }
+    expect read_file("out/ear.svg") is none
+  })
+}

@@ -5,6 +5,9 @@ import ./outline { Place, Point, to_mm }
 pub type Length = Int where 0 <= it <= outline.max_micrometers
 pub type PatchSize = Length where it > 0
 
+// How far patches' colors move toward the channels', in percent.
+pub type Pale = Int where 0 <= it <= 90
+
 // A named stretch of a panel's outline.
 pub data Edge { name: Text, points: List<Point> } where points.size >= 2
 
@@ -76,6 +79,7 @@ pub type Panel {
   pub readonly edges: List<Edge>,
   pub readonly patch_size: PatchSize,
   pub readonly areas: List<Area>,
+  pub readonly pale: Pale,
 }
   // A panel holds no covered area, so no code can give one an effect.
   claim every at in 0..@areas.size { not is_covered(@areas, at) }
@@ -91,7 +95,13 @@ fn turned_around(edges: [Edge]) -> List<Edge> {
 }
 
 // The edges may be given in either direction around the panel.
-pub fn Panel.new(name: Str, edges: [Edge], patch_size: PatchSize, areas: [Area]) -> Panel {
+pub fn Panel.new(
+  name: Str,
+  edges: [Edge],
+  patch_size: PatchSize,
+  areas: [Area],
+  pale: Pale,
+) -> Panel {
   // All the areas that aren't covered are kept, in order.
   claim if succeeds {
     result.areas
@@ -108,7 +118,7 @@ pub fn Panel.new(name: Str, edges: [Edge], patch_size: PatchSize, areas: [Area])
   if outline.find_tangle(corners) is some(at) { fail Flaw.tangle(corners[at]) }
 
   clockwise = if outline.is_clockwise(corners) { copy edges } else { turned_around(edges) }
-  Panel { name, edges: clockwise, patch_size, areas: without_covered(areas) }
+  Panel { name, edges: clockwise, patch_size, areas: without_covered(areas), pale }
 }
 
 // Every point of the outline once, clockwise from the start of the first edge.
@@ -133,10 +143,10 @@ pub fn Panel.patch_size_at(self, place: Place) -> F64 {
 fn mirror(point: Point) -> Point { Point { x: -point.x, y: point.y } }
 
 // The panel for the puppet's other side, flipped left to right.
-pub fn Panel.mirrored(self, name: Str) -> Panel {
+pub fn Panel.mirrored(self, name: Str, pale: Pale) -> Panel {
   edges = @edges.map(edge => Edge { name: edge.name, points: edge.points.map(mirror) })
   areas = @areas.map(area => Area { ..area, center: mirror(area.center) })
-  Panel { name, edges: turned_around(edges), patch_size: @patch_size, areas }
+  Panel { name, edges: turned_around(edges), patch_size: @patch_size, areas, pale }
 }
 
 // Deleting a covered area's line uncovers no other area, and covers none.

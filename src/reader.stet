@@ -1,6 +1,6 @@
 // Reads a pattern file, whose format README.md describes.
 import ./outline { Coordinate, Point }
-import ./panel { Area, Edge, Flaw, Length, Panel, PatchSize }
+import ./panel { Area, Edge, Flaw, Length, Pale, Panel, PatchSize }
 import ./pattern { Pattern, Seam, Side }
 
 const default_ease = 3 * outline.micrometers_per_mm
@@ -63,6 +63,14 @@ fn Statement.area(self) -> Area {
   Area { center, radius: @length(@words[3]), patch_size: @patch_size(@words[5]), fade }
 }
 
+// Reads the `pale P` that may end a `panel` line.
+fn Statement.pale(self) -> Pale? {
+  if @words is not [_, _, _, _, "pale", ..] { return none }
+  [_, _, _, _, _, word] = @words else fail @mistake("expected the line to end with: pale P")
+  if word.parse_digits(10) is some(number) and Pale.of(number) is some(pale) { return pale }
+  fail @mistake("pale must be a whole number from 0 to 90, so {word} won't do")
+}
+
 fn describe(flaw: Flaw) -> Text {
   match flaw {
     :no_area => "its edges don't enclose anything"
@@ -75,17 +83,19 @@ fn describe(flaw: Flaw) -> Text {
 
 // Reads a `panel` line, and the lines that belong to it.
 fn read_panel(heading: Statement, parts: [Statement], panels: [Panel]) -> Panel {
-  if heading.words is ["panel", name, "mirrors", original] {
+  own_pale = heading.pale()
+  words = if own_pale is none { heading.words[..] } else { heading.words[..4] }
+  if words is ["panel", name, "mirrors", original] {
     if parts.first() is some(part) {
       fail part.mistake("panel {name} takes its edges and areas from {original}")
     }
 
     found = panels.first_where(each => each.name == original)
       else fail heading.mistake("there's no panel named {original} above this line")
-    return found.mirrored(heading.name(name))
+    return found.mirrored(heading.name(name), own_pale else found.pale)
   }
 
-  ["panel", name, "patches", size] = heading.words
+  ["panel", name, "patches", size] = words
     else fail heading.mistake("expected: panel NAME patches SIZE, or panel NAME mirrors PANEL")
 
   var edges = List<Edge>(), areas = List<Area>()
@@ -103,7 +113,8 @@ fn read_panel(heading: Statement, parts: [Statement], panels: [Panel]) -> Panel 
     edges.push(edge)
   }
 
-  Panel(heading.name(name), edges, heading.patch_size(size), areas) catch Flaw(flaw) {
+  pale = own_pale else 0
+  Panel(heading.name(name), edges, heading.patch_size(size), areas, pale) catch Flaw(flaw) {
     fail heading.mistake("panel {name}: {describe(flaw)}")
   }
 }

@@ -132,3 +132,39 @@ test "a mirrored panel has its edges and areas flipped" {
   expect mistake_in("{ear}panel other mirrors ear\nedge a 0,0 1,1")
     == "5: panel other takes its edges and areas from ear"
 }
+
+test "a panel's pale is its own, or else that of the panel it mirrors, or else 0" {
+  mirrors = """
+    panel b mirrors ear
+    panel c mirrors b pale 90
+    panel d mirrors c
+    panel e mirrors d pale 0
+    panel f mirrors e
+    """
+  (ending, pale) = each(("", 0), (" pale 0", 0), (" pale 1", 1), (" pale 040 # belly", 40))
+  panels = read_pattern(ear.replace("patches 30", "patches 30{ending}") + mirrors).panels
+  expect panels.map(each => each.pale) == [pale, pale, 90, 90, 0, 0]
+}
+
+test "pale is a whole number from 0 to 90, in digits alone" {
+  word =
+    each("91", "-1", "-0", "+5", "12.5", "12.0", "1e1", "1_0", "5%", "٥", "18446744073709551621")
+  message = "pale must be a whole number from 0 to 90, so {word} won't do"
+  expect mistake_in(ear.replace("patches 30", "patches 30 pale {word}")) == "1: {message}"
+  expect mistake_in("{ear}panel other mirrors ear pale {word}") == "4: {message}"
+}
+
+test "pale comes once, at the end of a panel's line" {
+  line = each("panel other patches 30", "panel other mirrors ear")
+  for ending in ["pale", "pale 5 5", "pale 5 pale 5"] {
+    expect mistake_in("{ear}{line} {ending}") == "4: expected the line to end with: pale P"
+  }
+
+  expect mistake_in("{ear}{line} Pale 5")
+    == "4: expected: panel NAME patches SIZE, or panel NAME mirrors PANEL"
+}
+
+test "a panel may be named pale" {
+  text = ear.replace("ear", "pale") + "panel b mirrors pale\npanel c mirrors pale pale 5"
+  expect read_pattern(text).panels.map(each => each.pale) == [0, 0, 5]
+}
