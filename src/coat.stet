@@ -7,7 +7,7 @@ import ./cloth { Cloth, Piece }
 import ./growth { Ground, Grower, Reached }
 import ./marks { Mark, Race, to_distance }
 import ./mesh { next_side, previous_side }
-import ./panel { Panel }
+import ./panel { Pale, Panel }
 import ./rim { Sample }
 
 // No center is put nearer than this to another, and no spot is farther from one. At this spacing, a
@@ -45,6 +45,17 @@ fn random_color(edit rng: random.Rng) -> Color {
   }
 }
 
+// Unlike `blend`, this rounds to the nearest.
+fn lighten(from: u8, to: u8, pale: Pale) -> u8 { u8((from * (100 - pale) + to * pale + 50) / 100) }
+
+fn Color.paled(self, pale: Pale) -> Color {
+  Color {
+    red: lighten(@red, channel_color.red, pale),
+    green: lighten(@green, channel_color.green, pale),
+    blue: lighten(@blue, channel_color.blue, pale),
+  }
+}
+
 // There's a mark for each spot of the cloth, and a color for each patch. `code` tells this coat
 // from others, since panels only match if they're from the same one.
 pub data Coat {
@@ -73,6 +84,30 @@ fn Register.add_patch(edit self, color: Color) -> Size {
 fn Register.add_part_of(edit self, patch: Size) -> Size {
   @originals[@colors.size] = @originals.get(patch) else patch
   @add_patch(@colors[patch])
+}
+
+// A patch has one color, or it would break at a seam. So it's only as pale as the darkest of the
+// panels that it shows on.
+fn patch_pales(panels: [Panel], pieces: [Piece], spot_marks: [Mark]) -> Map<Size, Pale> {
+  var pales = Map<Size, Pale>()
+  for index, piece in pieces {
+    pale = panels[index].pale
+    for spot in piece.spots {
+      patch = spot_marks[spot].owner() else continue
+      pales[patch] = min(pales.get(patch) else pale, pale)
+    }
+  }
+
+  pales
+}
+
+// The patches before `first_new` are printed already, so they and their parts keep their colors.
+fn Register.pale_new_patches(edit self, first_new: Size, pales: Map<Size, Pale>) {
+  for patch in first_new..@colors.size {
+    if pales.get(patch) is some(pale) and not @originals.has(patch) {
+      @colors[patch] = @colors[patch].paled(pale)
+    }
+  }
 }
 
 fn code_for(spot_marks: [Mark]) -> Text {
@@ -177,7 +212,8 @@ pub fn Coat.new(
   seed: Int,
   take register: Register = Register {},
 ) -> Coat uses nothing {
-  var rng = random.new(i128(seed) + (i128(register.colors.size) << 64))
+  first_new = register.colors.size
+  var rng = random.new(i128(seed) + (i128(first_new) << 64))
   var ground = Ground(panels, sewn)
   ground.stretch(ground.noise(16, edit rng).map(bump => 1.0 + waviness * bump))
   widths = ground.noise(5, edit rng).map(bump => channel_width * (1.0 + raggedness * bump))
@@ -210,6 +246,7 @@ pub fn Coat.new(
     Sample { mark: spot_marks[spot], distance, slope, patch_size: rim_sizes[spot] }
   }))
 
+  register.pale_new_patches(first_new, patch_pales(panels, sewn.pieces, spot_marks))
   Register { colors, originals } = take register
   Coat { marks: spot_marks, colors, code: code_for(spot_marks), rims, originals }
 }

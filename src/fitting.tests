@@ -1,9 +1,10 @@
 import vectors { vec2 }
 import ./outline { Place }
 import ./painter { Print, paint, winding_number }
+import ./panel { Pale }
 import ./reader
-import ./samples { rectangle }
-import ./sketches { Sketch, length_of, place_along, random_fittings }
+import ./samples { rectangle, with_pales }
+import ./sketches { Sketch, length_of, place_along, random_fittings, random_sketch }
 import ./tracing { Shape, Tracer }
 
 fn first_fitting(text: Str, seed: Int) -> Fitting {
@@ -224,6 +225,48 @@ test "an arriving patch leaves no loose crumbs in a gusset" {
     if not arriving.has(id) { continue }
     for corners in path.split('M').list()[1..] {
       expect corners.words().any(word => word.cut(',').0 is "0" | "16")
+    }
+  }
+}
+
+fn paler(color: Str, pale: Int) -> Text {
+  var hex = "#"
+  for at, goal in [0xf4, 0xe8, 0xcf] {
+    start = color[2 * at + 1..2 * at + 3].parse_digits(16) else panic("a color")
+    exact = F64(start) + (F64(goal) - F64(start)) * F64(pale) / 100.0
+    hex.add((exact.round().to_int() else panic("a number")).hex(2))
+  }
+
+  hex
+}
+
+// The lines that draw the patches and their strips of allowance, without their colors.
+fn uncolored_paths(svg: Str) -> List<Text> {
+  svg.lines().filter(line => line.starts_with("<path ")).map(line => {
+    (before, some(after)) = line.cut('#') else panic("a path has a color")
+    before + after[6..]
+  })
+}
+
+test "in a first coat, a patch stays in place, and has the lowest pale of the panels it shows on" (
+  seed: Int,
+  pales: [Pale; 3],
+) {
+  text = random_sketch(seed).text
+  (plain, paled) = (first_fitting(text, seed), first_fitting(with_pales(text, pales), seed))
+  expect paled.coat_code == plain.coat_code
+
+  names = plain.sheets.keys()
+  var choices = Map<Text, List<Int>>()
+  for at, name in names {
+    for id, _ in colors_in(plain.svg(name)) { choices.get_or_insert(id, []).push(pales[at]) }
+  }
+
+  for name in names {
+    expect uncolored_paths(paled.svg(name)) == uncolored_paths(plain.svg(name))
+    colors = colors_in(paled.svg(name))
+    for id, color in colors_in(plain.svg(name)) {
+      expect colors[id] == paler(color, choices[id].sorted()[0])
     }
   }
 }

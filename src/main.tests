@@ -2,7 +2,7 @@
 import vectors { vec2 }
 import server/scenarios { CommandResult, read_file, run_command, start_command, write_file }
 import ./painter { paint }
-import ./samples { rectangle }
+import ./samples { rectangle, with_pales }
 
 const ear = "panel ear patches 30\nedge base 0,0 80,0\nedge rim 80,0 40,120 0,0\n"
 
@@ -36,7 +36,8 @@ test "a patch carries on through the seam allowance, and around its corners" wit
 
 test "the saved pictures show the same patch and color on both sides of a seam" with scenarios {
   panels = rectangle("a", 40, 120, 40) + rectangle("b", 30, 123, 25)
-  with_pattern("{panels}seam s a.right b.left", () => {
+  text = "{panels}seam s a.right b.left"
+  with_pattern(each(text, with_pales(text, [0, 50]), with_pales(text, [90, 35])), () => {
     expect run_command("in out").exit_code == 0
     a = paint(read_file("out/a.svg") else panic("a picture"))
     b = paint(read_file("out/b.svg") else panic("a picture"))

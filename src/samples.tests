@@ -20,3 +20,15 @@ pub const slit = """
   edge rest 50.1,0 100,0 100,100 0,100 0,0 49.9,0
 
   """
+
+// Ends each of a pattern's `panel` lines with the next of these.
+pub fn with_pales(text: Str, pales: [Int]) -> Text {
+  var lines = text.lines().map(line => copy line), count = 0
+  for edit line in lines {
+    if not line.starts_with("panel ") { continue }
+    line.add(" pale {pales[count]}")
+    count += 1
+  }
+
+  lines.join("\n")
+}
