@@ -262,7 +262,8 @@ test "in a first coat, a patch stays in place, and has the lowest pale of the pa
     for id, _ in colors_in(plain.svg(name)) { choices.get_or_insert(id, []).push(pales[at]) }
   }
 
-  for name in names {
+  for at, name in names {
+    if pales[at] == 0 { expect paled.svg(name) == plain.svg(name) }
     expect uncolored_paths(paled.svg(name)) == uncolored_paths(plain.svg(name))
     colors = colors_in(paled.svg(name))
     for id, color in colors_in(plain.svg(name)) {

@@ -57,8 +57,9 @@ fn count_patches(count: Int) -> Text { count.with_noun("patch", "patches") }
 
 fn describe_first(fitted: Fitting) -> List<Text> {
   var lines: List<Text> = ["coat {fitted.coat_code}: {count_patches(fitted.register.colors.size)}"]
-  for name, sheet in fitted.sheets {
-    lines.push("{name}.svg: {count_patches(sheet.picture.patch_count)}")
+  for panel in fitted.plan.puppet.panels {
+    patches = count_patches(fitted.sheets[panel.name].picture.patch_count)
+    lines.push("{panel.name}.svg: {patches}{panel.pale_note()}")
   }
 
   lines

@@ -119,7 +119,7 @@ pub fn draw(puppet: Pattern, panel_index: Int, piece: Piece, grown: Coat) -> Pic
   for corner in corners { (low, high) = (low.min(corner), high.max(corner)) }
   margin = allowance + page_margin
   (left, top) = ((low.x - margin).floor(), (low.y - margin).floor())
-  caption = "{panel.name}, coat {grown.code}"
+  caption = "{panel.name}, coat {grown.code}{panel.pale_note()}"
   caption_width = max(ruler_length, 0.62 * font_size * F64(caption.size))
   caption_top = (high.y + margin).ceil()
   width = number(max(high.x + margin - left, caption_width + 2.0 * page_margin).ceil())
