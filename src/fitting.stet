@@ -49,8 +49,8 @@ pub fn Fitting.new(puppet: Pattern, seed: Int, max_vertices: Int) -> Fitting use
 }
 
 // Two refits may grow the same patches, on panels that differ in other ways.
-fn refit_code(earlier_code: Str, puppet: Pattern, grown_code: Str) -> Text {
-  var text = "{earlier_code} {grown_code} {puppet.allowance}"
+fn Fitting.refit_code(self, puppet: Pattern, grown_code: Str) -> Text {
+  var text = "{@own_code} {grown_code} {puppet.allowance}"
   for panel in puppet.panels {
     text.add(" {panel.name} {panel.patch_size}")
     for corner in panel.corners() { text.add(" {corner.written()}") }
@@ -63,6 +63,13 @@ fn refit_code(earlier_code: Str, puppet: Pattern, grown_code: Str) -> Text {
     for side in [seam.first, seam.second] {
       edge = puppet.edge(side)
       text.add(" {side.panel} {edge.start().written()} {edge.end().written()}")
+    }
+  }
+
+  // The earlier pales color the patches that arrive, and a first coat's code leaves them out.
+  for (when, panels) in [("before", @plan.puppet.panels[..]), ("now", puppet.panels[..])] {
+    for panel in panels {
+      if panel.pale != 0 { text.add(" {when} {panel.name} {panel.pale}") }
     }
   }
 
@@ -105,7 +112,7 @@ pub fn Fitting.refit(self, puppet: Pattern, max_vertices: Int) -> Fitting uses n
 
   plan = @plan.next(puppet)
   var (sewn, grown) = @regrow(plan)
-  own_code = refit_code(@own_code, puppet, grown.code)
+  own_code = @refit_code(puppet, grown.code)
   grown.code = "{@coat_code}, refit {plan.number()} ({own_code})"
 
   var sheets = Map<Text, Sheet>(), drawn = 0

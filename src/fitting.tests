@@ -1,3 +1,4 @@
+import random
 import vectors { vec2 }
 import ./outline { Place }
 import ./painter { Print, paint, winding_number }
@@ -55,8 +56,7 @@ fn expect_seams_to_meet(sketch: Sketch, shapes: Map<Int, List<Shape>>, panels: [
   }
 }
 
-fn expect_true_refits(seed: Int) {
-  sketches = random_fittings(seed, 4)
+fn expect_true_refits(sketches: [Sketch], seed: Int) {
   var fitted = first_fitting(sketches[0].text, seed), shapes = Map<Int, List<Shape>>()
   whole = Cloth(fitted.plan.puppet, 1_000_000)
   first_coat = Coat(fitted.plan.puppet.panels, whole, seed)
@@ -86,8 +86,10 @@ fn expect_true_refits(seed: Int) {
     }
 
     expect_seams_to_meet(sketch, shapes, next.plan.puppet.panels)
+    var shown = Map<Text, Text>()
     for _, sheet in next.sheets {
       for id, color in colors_in(sheet.picture.svg) {
+        expect shown.get_or_insert(id, color) == color
         if used.has(id) { expect kept_ids.has(id) and used[id] == color }
       }
     }
@@ -100,11 +102,23 @@ test "through any refits, kept pictures stay, seams meet, and only arriving ids 
   seed: Int,
 ) {
   set_time_limit(120s)
-  expect_true_refits(seed)
+  expect_true_refits(random_fittings(seed, 4), seed)
+}
+
+test "a patch keeps its printed color, however its panels' pales change" (seed: Int) {
+  set_time_limit(120s)
+  var rng = random.new(seed), sketches = random_fittings(seed, 3), pales = [0, 35, 90]
+  for edit sketch in sketches {
+    pales[rng.below(3)] = 30 * rng.below(4)
+    sketch.text = with_pales(sketch.text, pales)
+  }
+
+  expect_true_refits(sketches, seed)
 }
 
 test "a crumb that was swept from a rim is channel to the next refit too" {
-  expect_true_refits(each(129, 1193))
+  seed = each(129, 1193)
+  expect_true_refits(random_fittings(seed, 4), seed)
 }
 
 // Two panels, sewn along a seam of this length.
@@ -130,10 +144,14 @@ test "a refit is the same each time, and its caption tells it from others" {
     first.after(wide),
     first.after(wider),
     first.after(wide + "allowance 9"),
+    first.after(with_pales(wide, [0, 5])),
+    first.after(with_pales(wide, [0, 6])),
+    first_fitting(with_pales(pair(60, 40, 40, 30), [0, 5]), 1).after(wide),
     first.after(wide).after(wider),
     first.after(pair(60, 40, 40, 42)).after(wider),
   ]
-  expect Set.of(refits.map(each => caption_of(each.svg("b")))).size == refits.size
+  expect Set.of(refits.map(each => copy caption_of(each.svg("b")).cut(')').0)).size == refits.size
+  expect caption_of(svg).ends_with(")") and caption_of(refits[3].svg("b")).ends_with("), pale 5")
 }
 
 // Fifty patches of 40 mm.
@@ -269,5 +287,17 @@ test "in a first coat, a patch stays in place, and has the lowest pale of the pa
     for id, color in colors_in(plain.svg(name)) {
       expect colors[id] == paler(color, choices[id].sorted()[0])
     }
+  }
+}
+
+test "a refit pales its new patches, and leaves those that arrive as they were printed" {
+  (before, after) = each((0, 50), (20, 20), (50, 0))
+  (narrow, wide) = (pair(200, 40, 40, 50), pair(200, 40, 40, 90))
+  plain = first_fitting(narrow, 1).after(wide)
+  paled = first_fitting(with_pales(narrow, [20, before]), 1).after(with_pales(wide, [20, after]))
+  (printed, colors) = (colors_in(paled.svg("a")), colors_in(paled.svg("b")))
+  expect 0 < colors.count((id, _) => printed.has(id)) < colors.size
+  for id, color in colors_in(plain.svg("b")) {
+    expect colors[id] == if printed.has(id) { printed[id] } else { paler(color, after) }
   }
 }

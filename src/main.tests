@@ -576,3 +576,32 @@ test "a mirror is as pale as its original, unless it has a pale of its own" with
     expect read_file("out/spare.svg")?.contains(">spare, coat f005ad<") == true
   })
 }
+
+test "a panel whose pale differs is changed, however that's written" with scenarios {
+  mirrors = "panel ear2 mirrors ear\npanel ear3 mirrors ear2"
+  stdout = """
+    coat 3f4a43, refit 1: 3 kept, 2 to print
+    left.svg: kept
+    right.svg: kept
+    ear.svg: changed
+    ear2.svg: changed
+    ear3.svg: kept
+    seam spine: left.spine at 0,0 meets right.spine at 0,0
+
+    """
+  earlier = flanks("") + tall_ear("pale 20") + "{mirrors} pale 60"
+  expect_refit([earlier], flanks("pale 0") + tall_ear("pale 60") + mirrors, stdout)
+}
+
+test "a pale is compared with the pattern just before" with scenarios {
+  first = flanks("pale 35") + tall_ear()
+  stdout = """
+    coat 64fa4b, refit 2: 2 kept, 1 to print
+    left.svg: kept
+    right.svg: kept
+    ear.svg: changed
+    seam spine: left.spine at 0,0 meets right.spine at 0,0
+
+    """
+  expect_refit([first, flanks("pale 35", "pale 35") + tall_ear("pale 1")], first, stdout)
+}

@@ -34,6 +34,7 @@ spec fn is_unaltered(panel: Panel, earlier: Panel) -> Bool {
   SewingLine(panel).bends == SewingLine(earlier).bends
     and panel.patch_size == earlier.patch_size
     and panel.areas == earlier.areas
+    and panel.pale == earlier.pale
 }
 
 spec fn suits(status: Status, panel: Panel, earlier: [Panel]) -> Bool {
@@ -51,6 +52,7 @@ fn compare(panel: Panel, earlier_panels: [Panel]) -> Status {
   is_same = SewingLine(panel).bends == SewingLine(earlier).bends
     and panel.patch_size == earlier.patch_size
     and panel.areas == earlier.areas
+    and panel.pale == earlier.pale
   if is_same { :kept } else { :changed }
 }
 

@@ -1,5 +1,5 @@
 import ./reader
-import ./samples { rectangle }
+import ./samples { rectangle, with_pales }
 
 fn plan_of(texts: [Text]) -> Plan {
   var plan = Plan(reader.read_pattern(texts[0]))
@@ -13,7 +13,7 @@ fn squares(names: Str) -> Text {
   names.words().map(name => rectangle(name, 90, 90, 30)).join("")
 }
 
-test "a panel is kept unless its name, sewing line, patch size or areas differ" {
+test "a panel is kept unless its name, sewing line, patch size, areas or pale differ" {
   (one, two) = ("area 0,0 radius 9 patches 20\n", "area 50,0 radius 9 patches 25\n")
   (altered, status) = each(
     (squares("a") + "area 0,0 radius 1 patches 5\n{one}{two}allowance 1\nease 9", "kept"),
@@ -22,6 +22,8 @@ test "a panel is kept unless its name, sewing line, patch size or areas differ" 
     (rectangle("a", 90, 90, 31) + one + two, "changed"),
     (squares("a") + two + one, "changed"),
     (squares("a") + one, "changed"),
+    (with_pales(squares("a") + one + two, [0]), "kept"),
+    (with_pales(squares("a") + one + two, [1]), "changed"),
   )
   expect statuses_of([squares("a") + one + two, altered]) == status
 }

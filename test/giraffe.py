@@ -1,6 +1,7 @@
 #!/usr/bin/env python3
 # Draws and refits the life-size giraffe with the built program, $PROGRAM, and checks the saved
 # pictures against the pattern file. It reads both for itself, and shares no code with the program.
+import hashlib
 import math
 import os
 import re
@@ -22,7 +23,7 @@ def read_pattern(path):
     panels, seams = {}, []
     for line in path.read_text().splitlines():
         match line.split("#")[0].split():
-            case ["panel", name, "mirrors", original]:
+            case ["panel", name, "mirrors", original, *_]:
                 flip = lambda points: [-point.conjugate() for point in points]
                 panels[name] = {edge: flip(points) for edge, points in panels[original].items()}
             case ["panel", name, *_]:
@@ -123,3 +124,22 @@ assert printed[0] == "coat b69170, refit 1: 12 kept, 4 to print"
 for name in os.listdir("refit"):
     is_same = Path("refit", name).read_bytes() == Path("coat", name).read_bytes()
     assert is_same != name.startswith("fore-"), name
+
+# If this fails, a refit's panel printed now may not match those that a workshop already has.
+pictures = b"".join(path.read_bytes() for path in sorted(Path("refit").iterdir()))
+assert hashlib.sha256(pictures).hexdigest().startswith("5800b2f4d1347dee")
+
+# Patches keep their colors across the seams of a pale belly and inner legs.
+pales = {"belly": 50, r"\S+-inner": 35}
+text = example.read_text()
+for name, pale in pales.items():
+    text = re.sub(rf"^panel {name} .*", rf"\g<0> pale {pale}", text, flags=re.MULTILINE)
+
+paler = Path("paler.txt")
+paler.write_text(text)
+assert check_coat(paler, "pale")[0].startswith("coat b69170: ")
+printed = check_coat(paler, "pale-refit", "--after", example)
+assert printed[0] == "coat b69170, refit 1: 11 kept, 5 to print"
+for path in [*Path("pale").iterdir(), *Path("pale-refit").iterdir()]:
+    is_same = path.read_bytes() == Path("coat", path.name).read_bytes()
+    assert is_same != path.stem.endswith(("belly", "-inner")), path
