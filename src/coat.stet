@@ -48,7 +48,20 @@ fn random_color(edit rng: random.Rng) -> Color {
 // Unlike `blend`, this rounds to the nearest.
 fn lighten(from: u8, to: u8, pale: Pale) -> u8 { u8((from * (100 - pale) + to * pale + 50) / 100) }
 
+// Whether `found` is the whole number nearest to this percent of the way, with halves going up.
+spec fn is_part_way(found: Int, from: Int, to: Int, percent: Int) -> Bool {
+  -50 < 100 * (found - from) - percent * (to - from) <= 50
+}
+
 fn Color.paled(self, pale: Pale) -> Color {
+  claim never panics
+  claim is_part_way(result.red, @red, channel_color.red, pale)
+    and is_part_way(result.green, @green, channel_color.green, pale)
+    and is_part_way(result.blue, @blue, channel_color.blue, pale)
+
+  // A coat with no pale still matches the cloth that was printed from it.
+  claim if pale == 0 { result == self }
+
   Color {
     red: lighten(@red, channel_color.red, pale),
     green: lighten(@green, channel_color.green, pale),
@@ -86,9 +99,31 @@ fn Register.add_part_of(edit self, patch: Size) -> Size {
   @add_patch(@colors[patch])
 }
 
+spec fn shows_on(piece: Piece, patch: Size, spot_marks: [Mark]) -> Bool {
+  any spot in piece.spots { spot_marks.get(spot) is some(mark) and mark.owner() == patch }
+}
+
 // A patch has one color, or it would break at a seam. So it's only as pale as the darkest of the
 // panels that it shows on.
 fn patch_pales(panels: [Panel], pieces: [Piece], spot_marks: [Mark]) -> Map<Size, Pale> {
+  require panels.size == pieces.size
+
+  // No patch is paler than a panel that it shows on asks for.
+  claim every index, piece in pieces {
+    every patch: Size {
+      if shows_on(piece, patch, spot_marks) {
+        result.has(patch) and result[patch] <= panels[index].pale
+      }
+    }
+  }
+
+  // One of those panels does ask for its pale.
+  claim every patch, pale in result {
+    any index, piece in pieces {
+      shows_on(piece, patch, spot_marks) and panels[index].pale == pale
+    }
+  }
+
   var pales = Map<Size, Pale>()
   for index, piece in pieces {
     pale = panels[index].pale
