@@ -1,6 +1,7 @@
 // These tests run the real main on a simulated machine.
 import vectors { vec2 }
 import server/scenarios { CommandResult, read_file, run_command, start_command, write_file }
+import ./outline { Place }
 import ./painter { paint }
 import ./samples { rectangle, with_pales }
 
@@ -280,25 +281,27 @@ const gusset = """
 
   """
 
-// Prints each earlier pattern in turn, and then the last one. A panel's picture has to stay as it
-// was just when the output calls it kept or unused.
-fn expect_refit(earlier: List<Text>, last: Str, stdout: Str, seed: Int = 1) {
-  with_pattern(last, () => {
-    var options = "--seed {seed}"
-    for at, text in earlier {
-      write_file("old{at}", text)
-      expect run_command("old{at} out {options}").exit_code == 0
-      options.add(" --after old{at}")
-    }
+// Prints each earlier pattern in turn, and then the one in "in". A panel's picture has to stay as
+// it was just when the output calls it kept or unused.
+fn run_refit(earlier: List<Text>, stdout: Str, seed: Int = 1) {
+  var options = "--seed {seed}"
+  for at, text in earlier {
+    write_file("old{at}", text)
+    expect run_command("old{at} out {options}").exit_code == 0
+    options.add(" --after old{at}")
+  }
 
-    lines = stdout.lines().filter(line => line.contains(".svg: "))
-    before = lines.map(line => read_file("out/{line.cut(':').0}"))
-    expect run_command("in out {options}") == CommandResult { stdout }
-    for at, line in lines {
-      stays = line.ends_with("kept") or line.ends_with("unused")
-      expect (read_file("out/{line.cut(':').0}") == before[at]) == stays
-    }
-  })
+  lines = stdout.lines().filter(line => line.contains(".svg: "))
+  before = lines.map(line => read_file("out/{line.cut(':').0}"))
+  expect run_command("in out {options}") == CommandResult { stdout }
+  for at, line in lines {
+    stays = line.ends_with("kept") or line.ends_with("unused")
+    expect (read_file("out/{line.cut(':').0}") == before[at]) == stays
+  }
+}
+
+fn expect_refit(earlier: List<Text>, last: Str, stdout: Str, seed: Int = 1) {
+  with_pattern(last, () => run_refit(earlier, stdout, seed))
 }
 
 test "a longer leg is the only panel to print again" with scenarios {
@@ -604,4 +607,108 @@ test "a pale is compared with the pattern just before" with scenarios {
 
     """
   expect_refit([first, flanks("pale 35", "pale 35") + tall_ear("pale 1")], first, stdout)
+}
+
+fn saved(name: Str) -> Text { read_file("out/{name}.svg") else panic("a picture") }
+
+// What a saved picture shows at each millimeter of a line that's 300 mm long.
+fn dots_along(name: Str, from: Place, to: Place) -> List<painter.Dot> {
+  print = paint(saved(name))
+  List.filled_by(300, step => print.dot_at(from.mix(to, (F64(step) + 0.505) / 300.0)))
+}
+
+// Four squares around one corner. The pales are those of b and c, which touch only there, and of d.
+fn four_squares(across: Int, last: Int) -> Text {
+  """
+    panel a patches 200
+    edge side 300,0 300,300
+    edge base 300,300 0,300
+    edge rest 0,300 0,0 300,0
+    panel b mirrors a pale {across}
+    panel c mirrors a pale {across}
+    panel d mirrors b pale {last}
+    seam ab a.side b.side
+    seam cd c.side d.side
+    seam ac a.base c.base
+    seam bd b.base d.base
+    """
+}
+
+test "a second refit carries a patch whole over a corner where four panels meet" with scenarios {
+  stdout = """
+    coat 8cf231, refit 2: 3 kept, 1 to print
+    a.svg: kept
+    b.svg: kept
+    c.svg: kept
+    d.svg: changed
+    seam ab: a.side at 300,0 meets b.side at -300,0
+    seam cd: c.side at -300,300 meets d.side at 300,300
+    seam ac: a.base at 300,300 meets c.base at -300,300
+    seam bd: b.base at 0,300 meets d.base at 0,300
+
+    """
+  with_pattern(four_squares(20, 20), () => {
+    run_refit([four_squares(0, 0), four_squares(20, 0)], stdout)
+    expect dots_along("c", vec2(-299.999, 0.0), vec2(-299.999, 300.0))
+      == dots_along("d", vec2(299.999, 0.0), vec2(299.999, 300.0))
+    expect dots_along("b", vec2(0.0, 299.999), vec2(-300.0, 299.999))
+      == dots_along("d", vec2(0.0, 299.999), vec2(300.0, 299.999))
+    expect saved("d").lines().first_where(line => line.contains(`"patch-2"`))?.count("M") == 1
+  })
+}
+
+const two_squares = """
+  panel a patches 150
+  edge top 0,0 300,0
+  edge right 300,0 300,300
+  edge base 300,300 0,300
+  edge left 0,300 0,0
+  panel b mirrors a
+
+  """
+
+const sewn_squares = two_squares + "seam ab a.right b.right\n"
+
+test "a patch runs on into a hem below an earlier refit's gusset" with scenarios {
+  widened = """
+    {two_squares}panel gusset mirrors b
+    seam ag a.right gusset.left
+    seam gb gusset.right b.right
+
+    """
+  hem = """
+    panel hem patches 150
+    edge a 0,0 300,0
+    edge g 300,0 600,0
+    edge b 600,0 900,0
+    edge rest 900,0 900,200 0,200 0,0
+    seam ha a.base hem.a
+    seam hg gusset.base hem.g
+    seam hb b.base hem.b
+    """
+  stdout = """
+    coat 65d070, refit 2: 3 kept, 1 to print
+    a.svg: kept
+    b.svg: kept
+    gusset.svg: kept
+    hem.svg: new
+    seam ag: a.right at 300,0 meets gusset.left at 0,0
+    seam gb: gusset.right at 300,0 meets b.right at -300,0
+    seam ha: a.base at 300,300 meets hem.a at 300,0
+    seam hg: gusset.base at 300,300 meets hem.g at 600,0
+    seam hb: b.base at 0,300 meets hem.b at 900,0
+    notch a.base by hand
+    notch gusset.base by hand
+    notch b.base by hand
+
+    """
+  with_pattern(widened + hem, () => {
+    run_refit([sewn_squares, widened], stdout)
+    expect dots_along("gusset", vec2(0.0, 299.999), vec2(300.0, 299.999))
+      == dots_along("hem", vec2(300.0, 0.001), vec2(600.0, 0.001))
+    expect dots_along("b", vec2(-300.0, 299.999), vec2(0.0, 299.999))
+      == dots_along("hem", vec2(600.0, 0.001), vec2(900.0, 0.001))
+    print = paint(saved("hem"))
+    for x in 580..=620 { expect print.dot_at(vec2(F64(x), 10.0)).id == "patch-3" }
+  })
 }
