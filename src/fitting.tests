@@ -5,7 +5,9 @@ import ./painter { Print, paint, winding_number }
 import ./panel { Pale }
 import ./reader
 import ./samples { rectangle, with_pales }
-import ./sketches { Sketch, length_of, place_along, random_fittings, random_sketch }
+import ./sketches {
+  Site, Sketch, fractions_at, length_of, place_along, random_fittings, random_quilts, random_sketch,
+}
 import ./tracing { Shape, Tracer }
 
 fn first_fitting(text: Str, seed: Int) -> Fitting {
@@ -35,21 +37,70 @@ fn patches_at(shapes: [Shape], place: Place) -> List<Int> {
   })
 }
 
-fn expect_seams_to_meet(sketch: Sketch, shapes: Map<Int, List<Shape>>, panels: [Panel]) {
+fn is_among(site: Site, sites: [Site]) -> Bool { sites.any(each => each.is_near(site, 1e-7)) }
+
+// The corners where separate points of kept cloth are sewn into one. `earlier` has those of the
+// sketch before, which stay so while any of their panels is kept.
+fn forced_corners(
+  before: Sketch,
+  sketch: Sketch,
+  statuses: [plan.Status],
+  earlier: [Site],
+) -> List<Site> {
+  var forced = List<Site>()
+  for [first, _] in sketch.seams {
+    for end in [0.0, 1.0] {
+      sites =
+        sketch.sewn_to(Site { panel: first.panel, place: place_along(sketch.edge(first), end) })
+      kept = sites.filter(site => statuses[site.panel] is :kept)
+      if kept.size < 2 { continue }
+      were_one = before.sewn_to(kept[0])
+      if kept.any(site => is_among(site, earlier) or not is_among(site, were_one)) {
+        forced.extend(sites)
+      }
+    }
+  }
+
+  forced
+}
+
+// How far along an edge each of the shapes' corners is, for those that are on it.
+fn stops_on(edge: [Place], shapes: [Shape]) -> List<F64> {
+  shapes.flat_map(shape => shape.loops.join([])).flat_map(place => fractions_at(edge, place))
+}
+
+// Patches may only fail to meet within a tenth of a patch of a `forced` corner.
+fn expect_seams_to_meet(
+  sketch: Sketch,
+  shapes: Map<Int, List<Shape>>,
+  panels: [Panel],
+  forced: [Site],
+) {
   for [first, second] in sketch.seams {
     (one, other) = (sketch.edge(first), sketch.edge(second))
-    for step in 0..50 {
-      along = (F64(step) + 0.37) / 50.0
+
+    // Neither side changes between two stops, so this finds any break that's over 0.03 mm long.
+    var stops = stops_on(one, shapes[first.panel]) + [0.0, 1.0]
+    stops.extend(stops_on(other, shapes[second.panel]).map(stop => 1.0 - stop))
+    stops.sort_by(stop => stop)
+    var fractions = List.filled_by(50, step => (F64(step) + 0.37) / 50.0)
+    for at in 1..stops.size {
+      if (stops[at] - stops[at - 1]) * length_of(one) > 0.03 {
+        fractions.push((stops[at - 1] + stops[at]) / 2.0)
+      }
+    }
+
+    for along in fractions {
       (here, there) = (place_along(one, along, 1e-9), place_along(other, 1.0 - along, 1e-9))
       found = patches_at(shapes[first.panel], here)
       expect found.size <= 1
 
-      // Separate points are only sewn into one at a seam's ends.
       patches_long = max(
         length_of(one) / panels[first.panel].patch_size_at(here),
         length_of(other) / panels[second.panel].patch_size_at(there),
       )
-      if min(along, 1.0 - along) * patches_long > 0.1 {
+      corner = Site { panel: first.panel, place: place_along(one, along.round()) }
+      if min(along, 1.0 - along) * patches_long > 0.1 or not is_among(corner, forced) {
         expect found == patches_at(shapes[second.panel], there)
       }
     }
@@ -62,8 +113,8 @@ fn expect_true_refits(sketches: [Sketch], seed: Int) {
   first_coat = Coat(fitted.plan.puppet.panels, whole, seed)
   for at, piece in whole.pieces { shapes[at] = Tracer(piece, first_coat).shapes() }
 
-  var used = Map<Text, Text>()
-  for sketch in sketches[1..] {
+  var used = Map<Text, Text>(), forced = List<Site>()
+  for before, sketch in sketches[1..] {
     for _, sheet in fitted.sheets {
       for id, color in colors_in(sheet.picture.svg) { used[id] = color }
     }
@@ -85,7 +136,8 @@ fn expect_true_refits(sketches: [Sketch], seed: Int) {
       }
     }
 
-    expect_seams_to_meet(sketch, shapes, next.plan.puppet.panels)
+    forced = forced_corners(sketches[before], sketch, next.plan.statuses, forced)
+    expect_seams_to_meet(sketch, shapes, next.plan.puppet.panels, forced)
     var shown = Map<Text, Text>()
     for _, sheet in next.sheets {
       for id, color in colors_in(sheet.picture.svg) {
@@ -103,6 +155,32 @@ test "through any refits, kept pictures stay, seams meet, and only arriving ids 
 ) {
   set_time_limit(120s)
   expect_true_refits(random_fittings(seed, 4), seed)
+}
+
+test "patches carry on over corners, whichever fittings their panels are from" (seed: Int) {
+  set_time_limit(120s)
+  expect_true_refits(random_quilts(seed, 5), seed)
+}
+
+test "patches carry on over the corners of the first forty quilts" {
+  set_time_limit(120s)
+  seed = each(0..40)
+  expect_true_refits(random_quilts(seed, 5), seed)
+}
+
+// If this fails, a refit's panel printed now may not match those that a workshop already has.
+test "first refits give the pictures that they always have" {
+  set_time_limit(120s)
+  var hash: u64 = 0
+  for seed in 0..20 {
+    for sketches in [random_fittings(seed, 5), random_quilts(seed, 5)] {
+      for _, sheet in first_fitting(sketches[3].text, seed).after(sketches[4].text).sheets {
+        for byte in sheet.picture.svg.bytes { hash = splitmix.mix(hash +% u64(byte)) }
+      }
+    }
+  }
+
+  expect hash.hex(16) == "ed3d44b961c9ca56"
 }
 
 test "a patch keeps its printed color, however its panels' pales change" (seed: Int) {

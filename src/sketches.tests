@@ -181,6 +181,80 @@ pub fn random_fittings(seed: Int, count: Int) -> List<Sketch> {
   sketches
 }
 
+fn rectangle_outline(width: F64, height: F64) -> Outline {
+  corners: List<Place> = [vec2(0.0, 0.0), vec2(width, 0.0), vec2(width, height), vec2(0.0, height)]
+  Outline { corners, edges: List.filled_by(4, at => [corners[at], corners[(at + 1) % 4]]) }
+}
+
+// A quilt's column or row. `id` stays the same when others are set in before it.
+data Strip { id: Int, width: F64 }
+
+// With patches of 40 mm, these widths rejoin a divided patch, just part it, or leave room between.
+fn set_in_strip(edit strips: List<Strip>, edit rng: random.Rng) {
+  width = [8.0, 16.0, 28.0, 32.0, 60.0][rng.below(5)]
+  strips.insert(rng.between(0, strips.size), Strip { id: strips.size, width })
+}
+
+// The grid has rows of panels' indexes. A rectangle's edges are its top, right, bottom and left.
+fn seams_of_grid(grid: [List<Int>], is_tube: Bool) -> List<[EdgeId; 2]> {
+  var seams = List<[EdgeId; 2]>()
+  for y, row in grid {
+    for x, panel in row {
+      if x > 0 or is_tube {
+        left = row[(x - 1).floor_mod(row.size)]
+        seams.push([EdgeId { panel: left, edge: 1 }, EdgeId { panel, edge: 3 }])
+      }
+
+      if y > 0 {
+        seams.push([EdgeId { panel: grid[y - 1][x], edge: 2 }, EdgeId { panel, edge: 0 }])
+      }
+    }
+  }
+
+  seams
+}
+
+// The fittings of a grid of rectangles, which may be sewn into a tube. At each, a column or a row
+// may be set in, and some panels get another pale. Unlike those of `random_fittings`, its corners
+// stay sewn, so panels from several fittings meet at them.
+pub fn random_quilts(seed: Int, count: Int) -> List<Sketch> {
+  var rng = random.new(seed), columns = List<Strip>(), rows = List<Strip>()
+  var outlines = List<Outline>(), pales = List<Int>(), indexes = Map<(Int, Int), Int>()
+  var sketches = List<Sketch>()
+  is_tube = rng.chance(0.5)
+  for fitting in 0..count {
+    if fitting == 0 or rng.chance(0.6) { set_in_strip(edit columns, edit rng) }
+    if fitting == 0 or rng.chance(0.6) { set_in_strip(edit rows, edit rng) }
+    for edit pale in pales {
+      if rng.chance(0.3) { pale += 10 }
+    }
+
+    var grid = List.filled(rows.size, List<Int>())
+    for y, row in rows {
+      for column in columns {
+        if not indexes.has((column.id, row.id)) {
+          indexes[(column.id, row.id)] = outlines.size
+          outlines.push(rectangle_outline(column.width, row.width))
+          pales.push(0)
+        }
+
+        grid[y].push(indexes[(column.id, row.id)])
+      }
+    }
+
+    var seams = seams_of_grid(grid, is_tube), text = ""
+    rng.shuffle(edit seams)
+    for panel, drawn in outlines {
+      text.add("panel p{panel} patches 40 pale {pales[panel]}\n")
+      for at, edge in drawn.edges { text.add("edge e{at} {edge.map(written).join(" ")}\n") }
+    }
+
+    sketches.push(Sketch { text: text + write_seams(seams), outlines, seams, allowance: 15.0 })
+  }
+
+  sketches
+}
+
 pub fn Sketch.edge(self, id: EdgeId) -> [Place] { @outlines[id.panel].edges[id.edge] }
 
 pub fn length_of(edge: [Place]) -> F64 {
@@ -203,7 +277,7 @@ pub fn place_along(edge: [Place], fraction: F64, depth: F64 = 0.0) -> Place {
 
 // How far along an edge a place is, if it's on it. An edge that goes all the way around its panel
 // starts and ends at one place.
-fn fractions_at(edge: [Place], place: Place) -> List<F64> {
+pub fn fractions_at(edge: [Place], place: Place) -> List<F64> {
   var fractions = List<F64>()
   for at in 1..edge.size {
     if painter.distance_to_side(edge[at - 1], edge[at], place) < 1e-9 {
