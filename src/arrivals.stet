@@ -115,17 +115,44 @@ fn restore_centers(edit runs: [Run], edit grower: Grower) {
   }
 }
 
+// One part of a patch, as a kept edge has it. The same part may have another number on the next
+// panel, so numbers can only be compared along one edge.
+data Part { edge: Int, number: Size }
+
+fn were_printed_apart(ours: Set<Part>, theirs: Set<Part>) -> Bool {
+  ours.any(one => theirs.any(other => one.edge == other.edge and one.number != other.number))
+}
+
 // Joins each patch's runs if they're near each other. Those that a wide gusset has parted stay
-// apart, or the patch would be stretched to twice its size.
-fn join_runs(runs: [Run], edit grower: Grower) -> List<Arrival> {
-  var sets = graph.UnionFind.new(), earlier_runs = Map<(Int, Size), Size>()
+// apart, now and at later refits, or the patch would be stretched to twice its size.
+fn join_runs(runs: [Run], pins: [List<Pin>], edit grower: Grower) -> List<Arrival> {
+  // Runs that share a corner are always joined, since its one mark has to suit both.
+  var sets = graph.UnionFind.new(), first_runs = Map<(Int, Int), Size>()
+  for at, run in runs {
+    for pin in run.pins {
+      _ = sets.union(at, first_runs.get_or_insert((pin.spot, pin.sample.original), at))
+    }
+  }
+
+  // The parts that are in each set of runs.
+  var parts = List.filled(runs.size, Set<Part>())
+  for edge, along in pins {
+    for pin in along {
+      at = first_runs.get((pin.spot, pin.sample.original)) else continue
+      _ = parts[sets.find(at)].add(Part { edge, number: pin.sample.mark.patch })
+    }
+  }
+
   for at, run in runs {
     starts = run.pins.map(pin => Reached { spot: pin.spot, distance: 0.0 })
     for near in run.spread(starts, least_spacing, edit grower) {
-      if earlier_runs.get((near.spot, run.patch)) is some(earlier) { _ = sets.union(at, earlier) }
+      other = first_runs.get((near.spot, run.pins[0].sample.original)) else continue
+      (ours, theirs) = (sets.find(at), sets.find(other))
+      if other < at and ours != theirs and not were_printed_apart(parts[ours], parts[theirs]) {
+        _ = sets.union(at, other)
+        parts[sets.find(at)] = parts[ours].union(parts[theirs])
+      }
     }
-
-    for pin in run.pins { earlier_runs[(pin.spot, run.patch)] = at }
   }
 
   var joined = Map<Size, Arrival>()
@@ -142,7 +169,7 @@ fn join_runs(runs: [Run], edit grower: Grower) -> List<Arrival> {
 pub fn find(pins: [List<Pin>], sizes: Map<Int, F64>, edit grower: Grower) -> List<Arrival> {
   var runs = pins.flat_map(along => runs_along(along, sizes))
   restore_centers(edit runs, edit grower)
-  join_runs(runs, edit grower)
+  join_runs(runs, pins, edit grower)
 }
 
 // The spots from which a new patch would get to a pin sooner than the runner-up there did, and how

@@ -11,7 +11,7 @@ test "a loose part of an arriving patch is a new patch if it has the center, and
     place => (place.x / 10.0).floor().to_int() else panic("a number")
   )
   var spot_marks = stripes.map(stripe => Mark { patch: 0, lead: 2 - stripe % 2, margin: 1 })
-  sample = Sample { mark: spot_marks[0], distance: 0.5, slope: 1.0, patch_size: 40.0 }
+  sample = Sample { mark: spot_marks[0], original: 0, distance: 0.5, slope: 1.0, patch_size: 40.0 }
   center = Reached { spot: stripes.find(4) else panic("a spot"), distance: 0.0 }
   arrival = Arrival { patch: 0, pins: [Pin { spot: 0, sample }], sources: [center], slowness: 1.0 }
 

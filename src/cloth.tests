@@ -123,8 +123,14 @@ test "a seam to a kept panel is pinned at each vertex that the panel had, and bl
   printed = reader.read_pattern(rectangle("a", 20, 40, 900)).panels[0]
   places = [(0, 0), (20, 0), (20, 40), (0, 40), (0, 7)].map(((x, y)) => vec2(F64(x), F64(y)))
   mark = Mark { patch: 0, lead: 0, margin: 1 }
-  samples =
-    places.map(place => Sample { mark, distance: place.y - place.x, slope: 0.0, patch_size: 900.0 })
+  samples = places.map(place => Sample {
+    mark,
+    original: 0,
+    distance: place.y - place.x,
+    slope: 0.0,
+    patch_size: 900.0,
+  })
+
   kept = Map.of_pairs([(0, Rim(printed, places, samples))])
 
   // The kept edge now runs past the place where its rim starts.

@@ -94,8 +94,10 @@ fn Register.add_patch(edit self, color: Color) -> Size {
   @colors.size - 1
 }
 
+fn Register.original_of(self, patch: Int) -> Int { @originals.get(patch) else patch }
+
 fn Register.add_part_of(edit self, patch: Size) -> Size {
-  @originals[@colors.size] = @originals.get(patch) else patch
+  @originals[@colors.size] = @original_of(patch)
   @add_patch(@colors[patch])
 }
 
@@ -278,7 +280,8 @@ pub fn Coat.new(
     slope = slope_inside(piece, side, races)
     if pinned.get(spot) is some(sample) { return Sample { ..sample, slope } }
     distance = marks.to_patches(races[spot].first)
-    Sample { mark: spot_marks[spot], distance, slope, patch_size: rim_sizes[spot] }
+    original = register.original_of(spot_marks[spot].patch)
+    Sample { mark: spot_marks[spot], original, distance, slope, patch_size: rim_sizes[spot] }
   }))
 
   register.pale_new_patches(first_new, patch_pales(panels, sewn.pieces, spot_marks))

@@ -7,6 +7,8 @@ import ./sewing_line { SewingLine, rounding }
 // The coat at one place on a rim.
 pub data Sample {
   mark: Mark,
+  // The patch whose id the mark's patch bears. They differ for a later part of a divided one.
+  original: Int,
   // How many patches the mark's patch had grown to get there.
   distance: F64,
   // How fast that rises on the way into the panel. It's positive if the patch came over a seam.
@@ -16,8 +18,10 @@ pub data Sample {
 }
 
 fn Sample.mix(self, other: Sample, share: F64) -> Sample {
+  mark = @mark.mix(other.mark, share)
   Sample {
-    mark: @mark.mix(other.mark, share),
+    mark,
+    original: if mark.patch == @mark.patch { @original } else { other.original },
     distance: @distance + share * (other.distance - @distance),
     slope: @slope + share * (other.slope - @slope),
     patch_size: @patch_size + share * (other.patch_size - @patch_size),
