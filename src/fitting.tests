@@ -325,6 +325,10 @@ test "an arriving patch leaves no loose crumbs in a gusset" {
   }
 }
 
+test "a quilt's seam meets where two parts of a patch come to share a number" {
+  expect_true_refits(random_quilts(440, 5), 440)
+}
+
 fn paler(color: Str, pale: Int) -> Text {
   var hex = "#"
   for at, goal in [0xf4, 0xe8, 0xcf] {
