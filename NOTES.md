@@ -14,7 +14,7 @@
 8. A guide runs along each part of the sewing line from which a line straight outward meets the same panel again within two allowances, exactly two included, and nowhere else. No ink shows inside a panel.
 9. Deleting a covered area's valid line never changes a pattern's output or pictures.
 10. A kept panel's picture never changes, through any number of refits.
-11. Rules 1 and 2 hold in a refit, with two limits. Between two kept panels, patches meet to within 0.5 mm. Where separate points of kept cloth are sewn into one, they may fail to meet within a tenth of a patch of it.
+11. Rules 1 and 2 hold through any number of refits, over seams and corners, with two limits. Between two kept panels, patches meet to within 0.5 mm. Where separate points of kept cloth are sewn into one, they may fail to meet within a tenth of a patch of it.
 12. The same patterns and seed always give the same refit.
 13. In a first coat, `pale` never moves a patch or a channel, or changes an id or the coat's code.
 14. Where every P in every pattern is 0, the output and pictures are byte for byte as they were before there was `pale`, refits included.
@@ -39,7 +39,7 @@
 - Slips don't add up over several fittings. A point must also be within 0.5 mm of the partner that it had when the later of the two pictures was drawn, or the second panel is `resewn`.
 - A refit matches panels by their exact names. One that comes back after a fitting without it is `new`.
 - Patterns are read oldest first, and only the first that's refused is reported.
-- The parts of a divided patch join up across a gusset that's under about two thirds of a patch wide. In a wider one, a channel or other patches lie between them.
+- The parts of a divided patch join up across a gusset that's under about two thirds of a patch wide. In a wider one, a channel or other patches lie between them, and they stay apart in a panel that's later sewn across the gusset's end, unless they also meet around a tube.
 - Arriving patches keep their size on a panel whose own patches are larger. In a strip under about two thirds of a patch wide, those from its two sides share the room, so fewer than half may run on for a quarter of a patch.
 - P may have leading zeros, so `pale 040` is `pale 40`, and is printed that way.
 - Refits whose patterns differ only in a P have different second codes in their captions.

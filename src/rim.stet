@@ -28,6 +28,12 @@ fn Sample.mix(self, other: Sample, share: F64) -> Sample {
   }
 }
 
+// How far along the way to the next sample one part of a divided patch gives way to another.
+fn Sample.parting(self, next: Sample) -> F64? {
+  if @original != next.original or @mark.patch == next.mark.patch or @mark.lead == 0 { return none }
+  F64(@mark.lead) / F64(@mark.lead + next.mark.lead)
+}
+
 // The coat along a line, which changes evenly from each of its rising `stops` to the next.
 pub type Profile { pub readonly stops: List<F64>, samples: List<Sample> }
 
@@ -42,14 +48,26 @@ pub type Rim { line: SewingLine, start: F64, lap: Profile }
 
 // The places are the vertices on the rim of the panel's mesh, and each has a sample.
 pub fn Rim.new(panel: Panel, places: [Place], samples: [Sample]) -> Rim {
-  var stops: List<F64> = [0.0]
+  var stops: List<F64> = [0.0], along: List<Sample> = [samples[0]]
   for at, place in places {
-    stops.push(stops[at] + (places[(at + 1) % places.size] - place).length())
+    next = (at + 1) % places.size
+    (from, length) = (stops[stops.size - 1], (places[next] - place).length())
+
+    // A later refit may give two parts one number, as when they also meet around a tube. A stop
+    // where neither leads keeps the channel between them as it was printed.
+    if samples[at].parting(samples[next]) is some(share)
+        and rounding < share * length < length - rounding {
+      stops.push(from + share * length)
+      along.push(samples[at].mix(samples[next], share))
+    }
+
+    stops.push(from + length)
+    along.push(samples[next])
   }
 
   line = SewingLine(panel)
   start = line.position_of(panel.edges[0].start())
-  Rim { line, start, lap: Profile { stops, samples: samples + [samples[0]] } }
+  Rim { line, start, lap: Profile { stops, samples: along } }
 }
 
 // The coat along an edge of any pattern that keeps this panel. The stops are fractions of the edge.
