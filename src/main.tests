@@ -712,3 +712,26 @@ test "a patch runs on into a hem below an earlier refit's gusset" with scenarios
     for x in 580..=620 { expect print.dot_at(vec2(F64(x), 10.0)).id == "patch-3" }
   })
 }
+
+fn other_coat(name: Str, found: Str, wanted: Str) -> CommandResult {
+  stderr = "giraffe: {name}.svg is from coat {found}, but this refit is of coat {wanted}: "
+    + "check --seed and --after\n"
+  CommandResult { exit_code: 2, stderr }
+}
+
+test "a refit that forgets its seed is refused, and replaces no picture" with scenarios {
+  with_pattern(sewn_squares, () => {
+    write_file("paler", sewn_squares.replace("mirrors a", "mirrors a pale 20"))
+    seam = "seam ab: a.right at 300,0 meets b.right at -300,0\n"
+    first = "coat d6ecaa: 12 patches\na.svg: 7 patches\nb.svg: 7 patches\n{seam}"
+    expect run_command("in out --seed 7") == CommandResult { stdout: first }
+
+    (a, b) = (saved("a"), saved("b"))
+    expect run_command("paler out --after in") == other_coat("a", "d6ecaa", "65d070")
+    expect saved("a") == a and saved("b") == b
+
+    refit = "coat d6ecaa, refit 1: 1 kept, 1 to print\na.svg: kept\nb.svg: changed\n{seam}"
+    expect run_command("paler out --after in --seed 7") == CommandResult { stdout: refit }
+    expect saved("a") == a and saved("b") != b
+  })
+}
