@@ -1,6 +1,8 @@
 // These tests run the real main on a simulated machine.
 import vectors { vec2 }
-import server/scenarios { CommandResult, read_file, run_command, start_command, write_file }
+import server/scenarios {
+  CommandResult, read_file, read_file_bytes, run_command, start_command, write_file,
+}
 import ./outline { Place }
 import ./painter { paint }
 import ./samples { rectangle, with_pales }
@@ -733,5 +735,59 @@ test "a refit that forgets its seed is refused, and replaces no picture" with sc
     refit = "coat d6ecaa, refit 1: 1 kept, 1 to print\na.svg: kept\nb.svg: changed\n{seam}"
     expect run_command("paler out --after in --seed 7") == CommandResult { stdout: refit }
     expect saved("a") == a and saved("b") != b
+  })
+}
+
+// What a refit may find in a picture's place. `command` draws the picture that it's made from.
+table Found   | command: Str                           | is_other_coat: Bool {
+  nothing     | ""                                     | false
+  same_coat   | "spare drawn"                          | false
+  other_refit | "in drawn --after first --after spare" | false
+  other_seed  | "first drawn --seed 2"                 | true
+  other_pale  | "spare drawn --seed 3"                 | true
+  their_refit | "spare drawn --after first --seed 4"   | true
+  not_text    | "first drawn --seed 5"                 | true
+  no_caption  | "first drawn --seed 2"                 | false
+}
+
+// Puts that in the folder "out", and returns the code of its coat.
+fn plant(name: Str, found: Found) -> Text {
+  if found is :nothing { return "" }
+  code = copy run_command(found.command).stdout[5..11]
+  svg = read_file("drawn/{name}.svg") else panic("a picture")
+  write_file("out/{name}.svg", match found {
+    :not_text => concat([[0xff], svg])
+    :no_caption => svg.replace(", coat ", " ").into_bytes()
+    else => svg.into_bytes()
+  })
+
+  code
+}
+
+test "a refit is refused just when it would replace a kept panel's picture of another coat" (
+  panels: [(Found, Bool); 3],
+) with scenarios {
+  names = ["c", "a", "b"]
+  first = rectangle("c", 30, 20, 40) + "panel a mirrors c\npanel b mirrors a\n"
+  pales = panels.map(((_, is_kept)) => if is_kept { 0 } else { 20 })
+  with_pattern(with_pales(first, pales), () => {
+    write_file("first", first)
+    write_file("spare", with_pales(first, [5, 5, 5]))
+    fresh = run_command("in fresh --after first")
+    expect fresh.exit_code == 0
+
+    codes = List.filled_by(3, at => plant(names[at], panels[at].0))
+    before = names.map(name => read_file_bytes("out/{name}.svg"))
+    outcome = run_command("in out --after first")
+    after = names.map(name => read_file_bytes("out/{name}.svg"))
+    if panels.find_where(((found, is_kept)) => is_kept and found.is_other_coat) is some(at) {
+      expect outcome == other_coat(names[at], codes[at], fresh.stdout[5..11])
+      expect after == before
+    } else {
+      expect outcome == fresh and after == names.map(name => read_file_bytes("fresh/{name}.svg"))
+    }
+
+    // A first coat replaces whatever is there.
+    expect run_command("first out --seed 6").exit_code == 0
   })
 }
