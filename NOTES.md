@@ -18,6 +18,7 @@
 12. The same patterns and seed always give the same refit.
 13. In a first coat, `pale` never moves a patch or a channel, or changes an id or the coat's code.
 14. Where every P in every pattern is 0, the output and pictures are byte for byte as they were before there was `pale`, refits included.
+15. A refit never replaces a kept panel's picture of another coat, and a refused refit leaves the folder as it was. The folder never affects what's drawn.
 
 ## Other rules
 - Ease is a length in millimeters. Edges that differ by exactly the ease are accepted. Coordinates and lengths are rounded to 0.001 mm, and no number may be over a kilometer.
@@ -34,10 +35,11 @@
 - A program that smooths edges as it draws an SVG, as Chromium does, shows a pale line one pixel wide along the sewing line. That's acceptable.
 - A coat of more than about 10,000 patches, which takes over a minute and some 3 GB, is refused, since a patch size in the wrong unit would otherwise fill the memory. The count is an estimate, and includes the hidden patches of an area that isn't covered. `--max-patches` raises the limit.
 - The seed is 1 unless it's given.
-- Each picture is saved whole, and replaces any of the same name, but never one of the patterns. Other files in the folder are left alone. A run that stops partway may leave pictures of two coats, which their codes tell apart.
+- Each picture is saved whole, and replaces any of the same name, but never one of the patterns, or one that rule 15 protects. Other files in the folder are left alone. A run that stops partway may leave pictures of two coats, which their codes tell apart.
 - In a refit, the 0.5 mm is measured along the earlier partner's own sewing line, from both sides of the seam, and exactly 0.5 mm is accepted. A seam that takes in any length of a kept edge that was open, or was sewn to another panel, doesn't meet.
 - Slips don't add up over several fittings. A point must also be within 0.5 mm of the partner that it had when the later of the two pictures was drawn, or the second panel is `resewn`.
 - A refit matches panels by their exact names. One that comes back after a fitting without it is `new`.
+- A refit looks for another coat's pictures once, after its patterns are accepted and just before it saves, and doesn't lock the folder against other runs. A caption counts whichever panel it names.
 - Patterns are read oldest first, and only the first that's refused is reported.
 - The parts of a divided patch join up across a gusset that's under about two thirds of a patch wide. In a wider one, a channel or other patches lie between them, and they stay apart in a panel that's later sewn across the gusset's end, unless they also meet around a tube.
 - Arriving patches keep their size on a panel whose own patches are larger. In a strip under about two thirds of a patch wide, those from its two sides share the room, so fewer than half may run on for a quarter of a patch.

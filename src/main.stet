@@ -7,6 +7,7 @@ import ./fitting { Fitting }
 import ./mesh { TooManyVertices }
 import ./outline { mm_text }
 import ./pattern { Misfit, Misfits, Pattern, Seam }
+import ./picture
 import ./plan { Plan }
 import ./reader
 
@@ -14,7 +15,18 @@ import ./reader
 claim before io.save(_, _, _) { reader.read_pattern returned _ and Cloth.new returned _ }
 claim before io.make_folders(_, _) { reader.read_pattern returned _ and Cloth.new returned _ }
 claim before io.save(_, _, _) { reader.read_pattern never failed and Cloth.new never failed }
-claim never uses files except [io.read_text, io.is_same_file, io.make_folders, io.save]
+
+// Nor until the folder has been checked for another coat's pictures.
+claim before io.save(_, _, _) { check_folder returned _ and check_folder never failed }
+
+claim never uses files except [
+  io.stat,
+  io.read,
+  io.read_text,
+  io.is_same_file,
+  io.make_folders,
+  io.save,
+]
 
 // About how many of the mesh's vertices go to each patch.
 const vertices_per_patch = 1000
@@ -87,6 +99,43 @@ fn summary_of(fitted: Fitting) -> List<Text> {
   lines
 }
 
+// The code of the coat whose picture is in a panel's place. A file that can't be read has none, and
+// a pipe isn't read, since that could wait forever.
+fn saved_code(folder: Path, panel_name: Str) -> Text? {
+  path = picture_path(folder, panel_name)
+  stat = io.stat(path) catch io.Error(_) { return none }
+  if stat?.kind != :file { return none }
+  svg = io.read(path) catch io.Error(_) { return none }
+  picture.coat_code_in(svg.utf8_lossy())
+}
+
+// A kept panel's picture from another coat shows that the seed or the earlier patterns aren't those
+// of the printed cloth.
+fn check_folder(folder: Path, fitted: Fitting) {
+  // It refuses just when it finds another coat's code.
+  claim fails
+    == any saved_code(_, _) returned found { found is some(code) and code != fitted.coat_code }
+
+  // It passes over no kept panel.
+  claim if succeeds {
+    every at, panel in fitted.plan.puppet.panels {
+      if fitted.plan.statuses.get(at) is some(:kept) {
+        any saved_code(place, name) returned _ { place == folder and name == panel.name }
+      }
+    }
+  }
+
+  for at, panel in fitted.plan.puppet.panels {
+    if fitted.plan.statuses[at] is :kept
+        and saved_code(folder, panel.name) is some(code)
+        and code != fitted.coat_code {
+      message = "{panel.name}.svg is from coat {code}, but this refit is of coat "
+        + "{fitted.coat_code}: check --seed and --after"
+      fail Refusal { messages: [message], exit_code: 2 }
+    }
+  }
+}
+
 fn save_coat(folder: Path, fitted: Fitting) {
   spec panel_count = fitted.plan.puppet.panels.size
 
@@ -134,7 +183,7 @@ fn fit_all(options: Options, sources: [Source], puppets: [Pattern]) -> Fitting {
 }
 
 fn run(options: Options) {
-  // Whatever a pattern is refused for, the disk is left as it was.
+  // Whatever a run is refused for, the disk is left as it was.
   claim if fails and not fails io.Error(_) { io.save never called and io.make_folders never called }
 
   var sources = options.after.map(file => Source { path: file.path(), prefix: "{file.text()}: " })
@@ -151,7 +200,9 @@ fn run(options: Options) {
     }
   }
 
-  save_coat(folder, fit_all(options, sources, puppets))
+  fitted = fit_all(options, sources, puppets)
+  check_folder(folder, fitted)
+  save_coat(folder, fitted)
 }
 
 // Prints the message on standard error, with any control characters escaped, and returns the code.

@@ -109,6 +109,19 @@ fn draw_caption(caption: Str, left: F64, top: F64) -> Html {
     """
 }
 
+// The coat's code in a saved picture's caption, if it has one. A refit's own code comes later.
+pub fn coat_code_in(svg: Str) -> Text? {
+  for element in svg.split('<') {
+    (tag, some(caption)) = element.cut('>') else continue
+    if tag.words().first() != "text" { continue }
+    [_, second, ..] = caption.split_text(", ").list() else continue
+    code = second.strip_prefix("coat ") else continue
+    if code.size == 6 and code.parse_digits(16) is not none { return code }
+  }
+
+  none
+}
+
 pub data Picture { svg: Text, patch_count: Size }
 
 pub fn draw(puppet: Pattern, panel_index: Int, piece: Piece, grown: Coat) -> Picture uses nothing {

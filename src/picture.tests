@@ -292,3 +292,15 @@ test "a patch with a hole doesn't cover what's in the hole" {
   expect [10.0, 16.0, 19.5].map(x => print.dot_at(vec2(x, 10.0)).color)
     == ["#010101", cream, "#020202"]
 }
+
+test coat_code_in {
+  `<text x="1">a, coat 7a835f</text>` => "7a835f"
+  `<text>coat, coat 7a835f, refit 2 (a63ad2), pale 5</text>` => "7a835f"
+  `<text>100 mm</text><text>a, coat 7a835f</text>` => "7a835f"
+  `<title>a, coat 7a835f</title>`     => none
+  `<text>hat, coat hanger</text>`     => none
+  `<text>a, coat 7a835f0</text>`      => none
+  `<text>a, coat 7a8`                 => none
+  "a, coat 7a835f"                    => none
+  ""                                  => none
+}

@@ -23,6 +23,12 @@ expect_exit 0 "$PROGRAM" in pictures
 expect_text out ear.svg
 expect_text pictures/ear.svg patch-1
 
+# A refit doesn't wait to read a pipe in a kept picture's place.
+mkdir piped
+mkfifo piped/ear.svg
+expect_exit 2 timeout 20 "$PROGRAM" in piped --after in
+expect_text err ear.svg
+
 expect_exit 2 "$PROGRAM" missing pictures
 expect_text err 'no such file or folder'
 
