@@ -791,3 +791,59 @@ test "a refit is refused just when it would replace a kept panel's picture of an
     expect run_command("first out --seed 6").exit_code == 0
   })
 }
+
+test "an edge that was printed with no allowance is notched by hand" with scenarios {
+  paler = "allowance 15\n" + two_squares.replace("mirrors a", "mirrors a pale 20")
+  second = paler + "seam ab a.right b.right\npanel c mirrors a\nseam bc b.base c.top\n"
+  third = paler + "panel c mirrors a pale 10\nseam bc b.base c.top\nseam ac a.right c.right\n"
+  stdout = """
+    coat 65d070, refit 2: 2 kept, 1 to print
+    a.svg: kept
+    b.svg: kept
+    c.svg: changed
+    seam bc: b.base at 0,300 meets c.top at 0,0
+    seam ac: a.right at 300,0 meets c.right at -300,0
+    notch a.right by hand
+
+    """
+  expect_refit(["allowance 0\n{sewn_squares}", second], third, stdout)
+}
+
+test "a dart that's narrow enough to hide a notch is notched by hand" with scenarios {
+  darted = """
+    panel a patches 100
+    edge narrow-in 90,0 100,300
+    edge narrow-out 100,300 110,0
+    edge between 110,0 280,0
+    edge wide-in 280,0 300,300
+    edge wide-out 300,300 320,0
+    edge rest 320,0 400,0 400,400 0,400 0,0 90,0
+
+    """
+  closed = "seam narrow a.narrow-in a.narrow-out\nseam wide a.wide-in a.wide-out\n"
+  wedge = "edge l -40,0 0,297\nedge r 0,297 40,0\nedge top 40,0 -40,0"
+  gussets = """
+    panel g patches 100
+    {wedge}
+    panel h patches 100
+    {wedge}
+    seam gr g.r a.narrow-out
+    seam gl a.narrow-in g.l
+    seam hl a.wide-in h.l
+    seam hr h.r a.wide-out
+    """
+  stdout = """
+    coat 9fe7d6, refit 1: 1 kept, 2 to print
+    a.svg: kept
+    g.svg: new
+    h.svg: new
+    seam gr: g.r at 40,0 meets a.narrow-out at 110,0
+    seam gl: a.narrow-in at 90,0 meets g.l at -40,0
+    seam hl: a.wide-in at 280,0 meets h.l at -40,0
+    seam hr: h.r at 40,0 meets a.wide-out at 320,0
+    notch a.narrow-out by hand
+    notch a.narrow-in by hand
+
+    """
+  expect_refit([darted + closed], darted + gussets, stdout)
+}
