@@ -6,7 +6,8 @@ import ./panel { Pale }
 import ./reader
 import ./samples { rectangle, with_pales }
 import ./sketches {
-  Site, Sketch, fractions_at, length_of, place_along, random_fittings, random_quilts, random_sketch,
+  Site, Sketch, fractions_at, gap_from, length_of, place_along, random_comb, random_fittings,
+  random_quilts, random_sketch,
 }
 import ./tracing { Shape, Tracer }
 
@@ -382,4 +383,48 @@ test "a refit pales its new patches, and leaves those that arrive as they were p
   for id, color in colors_in(plain.svg("b")) {
     expect colors[id] == if printed.has(id) { printed[id] } else { paler(color, after) }
   }
+}
+
+// The middle of each part of a notch's center line that's off the panel.
+fn bare_places(corners: [Place], edge: [Place], quarter: F64, allowance: F64) -> List<Place> {
+  start = place_along(edge, quarter)
+  outward = place_along(edge, quarter, -1.0) - start
+  var places = List<Place>(), from = allowance / 2.0
+  while from < allowance {
+    to = min(from + gap_from(corners, start + outward.scale(from), outward), allowance)
+    places.push(start + outward.scale((from + to) / 2.0))
+    from = to
+  }
+
+  places.filter(place => winding_number(corners, place) == 0)
+}
+
+// Sews some of a comb's sides to a panel that's then printed again, with another allowance.
+test "a kept edge is named for notching just when one of its notches doesn't show" (seed: Int) {
+  var rng = random.new(seed)
+  corners = random_comb(edit rng)
+  points = corners.map(corner => "{corner.x},{corner.y}")
+  sides = rng.between(1, 3)
+  text = """
+    ease 999
+    panel a patches 900
+    edge sewn {points[..=sides].join(" ")}
+    edge rest {points[sides..].join(" ")} {points[0]}
+    {rectangle("b", 10, 10, 900)}seam s a.sewn b.top
+
+    """
+  var allowances = [0.0, 1.0, 4.0, 15.0, 30.0]
+  rng.shuffle(edit allowances)
+  fitted = first_fitting("{text}allowance {allowances[0]}", 1)
+    .after("{text}allowance {allowances[1]}")
+    .after(with_pales("{text}allowance {allowances[2]}", [0, 5]))
+
+  print = paint(fitted.svg("a"))
+  bare = [0.25, 0.5, 0.75].map(at => bare_places(corners, corners[..=sides], at, allowances[0]))
+
+  // Within 0.015 mm of the panel, rounding decides.
+  clear = bare.map(places => places.filter(at => painter.distance_to_loop(corners, at) > 0.015))
+  for place in clear.join([]) { expect print.dots_at(place).any(dot => dot.id == "notches") }
+  if clear.all(places => not places.is_empty()) { expect fitted.plan.edges_to_notch() == [] }
+  if bare.any(places => places.is_empty()) { expect fitted.plan.edges_to_notch() == ["a.sewn"] }
 }
