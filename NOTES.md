@@ -19,6 +19,7 @@
 13. In a first coat, `pale` never moves a patch or a channel, or changes an id or the coat's code.
 14. Where every P in every pattern is 0, the output and pictures are byte for byte as they were before there was `pale`, refits included.
 15. A refit never replaces a kept panel's picture of another coat, and a refused refit leaves the folder as it was. The folder never affects what's drawn.
+16. Every kept edge that's sewn to a panel to print either shows its three notches or is named for notching.
 
 ## Other rules
 - Ease is a length in millimeters. Edges that differ by exactly the ease are accepted. Coordinates and lengths are rounded to 0.001 mm, and no number may be over a kilometer.
@@ -30,7 +31,7 @@
 - Channels are about a tenth as wide as the patches beside them. A piece of cloth or an area that's smaller than its patches may be all one patch, or all channel, as the seed has it.
 - In an inside corner or a narrow dart, two edges' allowances overlap, and either one's patch may show there. There's no cutting line between them. A notch that would fall on the panel itself isn't shown, and with no allowance there are no notches.
 - A guide is in the cutting line's ink, with dashes and gaps of at most 3 mm. It's 0.5 mm wide, or less where there's no room. It lies just outside the sewing line and touches it, right up to a dart's tip, and shows over both allowances. A picture that needs none has no `guides` element.
-- Pictures round to 0.01 mm. So a guide that's shorter than that is left out, as at a right angle that's off by a hair, and a slit that's narrower than that may not show.
+- Pictures round to 0.01 mm. So a guide that's shorter than that is left out, as at a right angle that's off by a hair, and a slit that's narrower than that may not show. For rule 16, a notch's center line is on the panel wherever it's within about 0.005 mm of it.
 - Around a corner of 8 to 12 degrees, the allowance's rim may be up to 0.15 mm off if the allowance isn't a whole 0.01 mm, such as 15.875.
 - A program that smooths edges as it draws an SVG, as Chromium does, shows a pale line one pixel wide along the sewing line. That's acceptable.
 - A coat of more than about 10,000 patches, which takes over a minute and some 3 GB, is refused, since a patch size in the wrong unit would otherwise fill the memory. The count is an estimate, and includes the hidden patches of an area that isn't covered. `--max-patches` raises the limit.

@@ -4,6 +4,7 @@ import markup
 import ./cloth { Piece }
 import ./coat { Coat, Color, channel_color }
 import ./guides { Band }
+import ./notches { notches_on }
 import ./outline { Place, to_mm }
 import ./pattern { Pattern }
 import ./tracing { Shape, Stretch, Tracer }
@@ -75,15 +76,10 @@ fn draw_allowance(outline_path: Str, allowance: F64, tracer: Tracer, colors: [Co
 // Marks the quarters of each sewn edge, in the outer half of the allowance. The patches only meet
 // if the ease is spread evenly, which pinning these together does.
 fn draw_notches(puppet: Pattern, panel_index: Int) -> Html {
-  allowance = to_mm(puppet.allowance)
   var path = ""
   for seam in puppet.seams {
     for side in [seam.first, seam.second].filter(each => each.panel == panel_index) {
-      for fraction in [0.25, 0.5, 0.75] {
-        (place, direction) = puppet.edge(side).part_way(fraction)
-        out = direction.perpendicular().scale(-allowance)
-        path.add("M{pair(place + out.scale(0.5))} {pair(place + out)}")
-      }
+      for notch in notches_on(puppet, side) { path.add("M{pair(notch.from)} {pair(notch.to)}") }
     }
   }
 

@@ -1,10 +1,14 @@
 // Decides which printed panels an altered pattern can keep. It looks only at the patterns.
 import ./joins { Join, SewnEdge, joins_of }
+import ./notches
 import ./panel { Panel }
 import ./pattern { Pattern, Seam }
 import ./sewing_line { SewingLine }
 
 pub type Status = kept | new | changed | resewn
+
+// A fitting's pattern, with a join for each of its seams.
+type Sewing { puppet: Pattern, joins: List<Join> }
 
 // Fittings are numbered from 0, so the first refit is fitting 1.
 pub type Plan {
@@ -14,8 +18,8 @@ pub type Plan {
   drawn_in: List<Size>,
   // The panels of the pattern before that are gone.
   pub readonly unused: List<Text>,
-  // The seams of every fitting, up to this one.
-  history: List<List<Join>>,
+  // Every fitting, up to this one.
+  history: List<Sewing>,
 }
 
 pub fn Plan.new(puppet: Pattern) -> Plan {
@@ -24,7 +28,7 @@ pub fn Plan.new(puppet: Pattern) -> Plan {
     statuses: puppet.panels.map(_ => Status.new),
     drawn_in: puppet.panels.map(_ => 0),
     unused: [],
-    history: [joins_of(puppet)],
+    history: [Sewing { puppet, joins: joins_of(puppet) }],
   }
 }
 
@@ -96,7 +100,7 @@ fn Plan.first_drawn(self, name: Str) -> Size {
 // slips at several fittings from adding up.
 fn Plan.still_meets(self, join: Join) -> Bool {
   drawn = max(@first_drawn(join.first.panel), @first_drawn(join.second.panel))
-  join.meets_as_in(@history[@number()]) and join.meets_as_in(@history[drawn])
+  join.meets_as_in(@history[@number()].joins) and join.meets_as_in(@history[drawn].joins)
 }
 
 pub fn Plan.next(self, puppet: Pattern) -> Plan uses nothing {
@@ -118,23 +122,30 @@ pub fn Plan.next(self, puppet: Pattern) -> Plan uses nothing {
   unused = @puppet.panels
     .map(panel => copy panel.name)
     .filter(name => not puppet.panels.any(panel => panel.name == name))
-  Plan { puppet, statuses, drawn_in, unused, history: (copy @history) + [sewn] }
+  history = (copy @history) + [Sewing { puppet, joins: sewn }]
+  Plan { puppet, statuses, drawn_in, unused, history }
 }
 
-// A picture has notches on the edges that were sewn when it was drawn.
-fn Plan.has_notches(self, edge: SewnEdge) -> Bool {
-  @history[@first_drawn(edge.panel)].any(join => join.first == edge or join.second == edge)
+// A picture has notches on the edges that were sewn when it was drawn, though some may not show.
+fn Plan.shows_notches(self, edge: SewnEdge) -> Bool {
+  drawn = @history[@first_drawn(edge.panel)]
+  for at, seam in drawn.puppet.seams {
+    if drawn.joins[at].first == edge { return notches.all_show(drawn.puppet, seam.first) }
+    if drawn.joins[at].second == edge { return notches.all_show(drawn.puppet, seam.second) }
+  }
+
+  false
 }
 
-// The kept edges that are sewn to a panel to print, and have no notches to match it.
+// The kept edges that are sewn to a panel to print, and don't show three notches to match it.
 pub fn Plan.edges_to_notch(self) -> List<Text> {
   var names = List<Text>()
   for at, Seam { first, second, .. } in @puppet.seams {
-    join = @history[@number()][at]
+    join = @history[@number()].joins[at]
     for (side, edge, other) in [(first, join.first, second), (second, join.second, first)] {
       if @statuses[side.panel] is :kept
           and @statuses[other.panel] is not :kept
-          and not @has_notches(edge) {
+          and not @shows_notches(edge) {
         names.push(side.name)
       }
     }
