@@ -847,3 +847,16 @@ test "a dart that's narrow enough to hide a notch is notched by hand" with scena
     """
   expect_refit([darted + closed], darted + gussets, stdout)
 }
+
+test "a panel that's renamed only in case is new, and its file isn't unused" with scenarios {
+  renamed = two_squares.replace("panel b", "panel B") + "seam ab a.right B.right"
+  stdout = """
+    coat 5c4f7a, refit 1: 1 kept, 1 to print
+    a.svg: kept
+    B.svg: new
+    spare.svg: unused
+    seam ab: a.right at 300,0 meets B.right at -300,0
+
+    """
+  expect_refit([sewn_squares + "panel spare mirrors a"], renamed, stdout)
+}
