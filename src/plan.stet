@@ -107,6 +107,18 @@ pub fn Plan.next(self, puppet: Pattern) -> Plan uses nothing {
   claim result.statuses.size == puppet.panels.size
   claim every at, panel in puppet.panels { suits(result.statuses[at], panel, @puppet.panels) }
 
+  // Clearing out the unused files never deletes a panel's picture, even on a disk that ignores
+  // case.
+  claim every name in result.unused {
+    every panel in puppet.panels { not panel.name.equals_no_case_ascii(name) }
+  }
+
+  // Every other panel that's gone is listed.
+  claim every earlier in @puppet.panels {
+    result.unused.has(earlier.name)
+      or any panel in puppet.panels { panel.name.equals_no_case_ascii(earlier.name) }
+  }
+
   compared = puppet.panels.map(panel => compare(panel, @puppet.panels))
   sewn = joins_of(puppet)
   meets = List.filled_by(sewn.size, at => {
