@@ -16,7 +16,7 @@ pub type Plan {
   // These two are in the order of the panels.
   pub readonly statuses: List<Status>,
   drawn_in: List<Size>,
-  // The panels of the pattern before that are gone.
+  // The panels of the pattern before that are gone, unless only their names' case has changed.
   pub readonly unused: List<Text>,
   // Every fitting, up to this one.
   history: List<Sewing>,
@@ -133,7 +133,7 @@ pub fn Plan.next(self, puppet: Pattern) -> Plan uses nothing {
 
   unused = @puppet.panels
     .map(panel => copy panel.name)
-    .filter(name => not puppet.panels.any(panel => panel.name == name))
+    .filter(name => not puppet.panels.any(panel => panel.name.equals_no_case_ascii(name)))
   history = (copy @history) + [Sewing { puppet, joins: sewn }]
   Plan { puppet, statuses, drawn_in, unused, history }
 }
