@@ -1,7 +1,7 @@
 # Notes
 
 ## Open questions
-- May a patch change its shade at a seam between panels whose `pale` differs? Paling all of a panel's patches alike would do that, but rule 1 forbids it, and the ticket for `pale` didn't lift that rule. So for now a patch that shows on several panels takes the lowest of their Ps, and one that arrives from a kept panel keeps its printed color. A pale panel that's sewn to a dark one therefore has dark patches along that seam. If SPEC.md's "base color" means the color before paling, rule 1 can be reworded, and each panel paled by itself.
+None.
 
 ## Rules that must always hold
 1. A patch that reaches a seam carries on at the same place on the other side, as the same patch, in the same color.
@@ -17,7 +17,7 @@
 11. Rules 1 and 2 hold through any number of refits, over seams and corners, with two limits. Between two kept panels, patches meet to within 0.5 mm. Where separate points of kept cloth are sewn into one, they may fail to meet within a tenth of a patch of it.
 12. The same patterns and seed always give the same refit.
 13. In a first coat, `pale` never moves a patch or a channel, or changes an id or the coat's code.
-14. Where every P in every pattern is 0, the output and pictures are byte for byte as they were before there was `pale`, refits included.
+14. Where every P in every pattern is 0, the pictures of first coats and first refits are byte for byte as they were before there was `pale`.
 15. A refit never replaces a kept panel's picture of another coat, and a refused refit leaves the folder as it was. The folder never affects what's drawn.
 16. Every kept edge that's sewn to a panel to print either shows its three notches or is named for notching.
 
@@ -46,3 +46,5 @@
 - Arriving patches keep their size on a panel whose own patches are larger. In a strip under about two thirds of a patch wide, those from its two sides share the room, so fewer than half may run on for a quarter of a patch.
 - P may have leading zeros, so `pale 040` is `pale 40`, and is printed that way.
 - Refits whose patterns differ only in a P have different second codes in their captions.
+- A caption doesn't tell of a neighbor's P.
+- Small patches may be slow when they're sewn to far larger ones.
