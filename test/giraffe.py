@@ -1,6 +1,7 @@
 #!/usr/bin/env python3
 # Draws and refits the life-size giraffe, and checks its seams.
 import hashlib
+import os
 import re
 import sys
 from pathlib import Path
