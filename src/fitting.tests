@@ -169,19 +169,40 @@ test "patches carry on over the corners of the first forty quilts" {
   expect_true_refits(random_quilts(seed, 5), seed)
 }
 
+fn Fitting.hash_pictures(self, edit hash: u64) {
+  for _, sheet in @sheets {
+    for byte in sheet.picture.svg.bytes { hash = splitmix.mix(hash +% u64(byte)) }
+  }
+}
+
 // If this fails, a refit's panel printed now may not match those that a workshop already has.
 test "first refits give the pictures that they always have" {
   set_time_limit(120s)
   var hash: u64 = 0
   for seed in 0..20 {
     for sketches in [random_fittings(seed, 5), random_quilts(seed, 5)] {
-      for _, sheet in first_fitting(sketches[3].text, seed).after(sketches[4].text).sheets {
-        for byte in sheet.picture.svg.bytes { hash = splitmix.mix(hash +% u64(byte)) }
-      }
+      first_fitting(sketches[3].text, seed).after(sketches[4].text).hash_pictures(edit hash)
     }
   }
 
   expect hash.hex(16) == "ed3d44b961c9ca56"
+}
+
+// A new version may change these, as README.md warns, but makers then have panels to print again.
+test "later refits' pictures don't change by accident" {
+  set_time_limit(120s)
+  var hash: u64 = 0
+  for seed in 0..8 {
+    for sketches in [random_fittings(seed, 4), random_quilts(seed, 4)] {
+      var fitted = first_fitting(sketches[0].text, seed).after(sketches[1].text)
+      for sketch in sketches[2..] {
+        fitted = fitted.after(sketch.text)
+        fitted.hash_pictures(edit hash)
+      }
+    }
+  }
+
+  expect hash.hex(16) == "8333ca8b6e6c7ebf"
 }
 
 test "a patch keeps its printed color, however its panels' pales change" (seed: Int) {
