@@ -221,8 +221,8 @@ test "a crumb that was swept from a rim is channel to the next refit too" {
   expect_true_refits(random_fittings(seed, 4), seed)
 }
 
-// Two panels, sewn along a seam of this length.
-fn pair(length: Int, a_patches: Int, b_patches: Int, b_width: Int) -> Text {
+// Two rectangles, a and b, sewn along a seam of this length.
+fn side_by_side(length: Int, a_patches: Int, b_patches: Int, b_width: Int) -> Text {
   rectangle("a", 2 * a_patches, length, a_patches)
     + rectangle("b", b_width, length, b_patches)
     + "seam s a.right b.left\n"
@@ -234,10 +234,10 @@ fn caption_of(svg: Str) -> Text {
 }
 
 test "a refit is the same each time, and its caption tells it from others" {
-  first = first_fitting(pair(60, 40, 40, 30), 1)
-  (wide, wider) = (pair(60, 40, 40, 40), pair(60, 40, 40, 41))
+  first = first_fitting(side_by_side(60, 40, 40, 30), 1)
+  (wide, wider) = (side_by_side(60, 40, 40, 40), side_by_side(60, 40, 40, 41))
   svg = first.after(wide).svg("b")
-  expect svg == first_fitting(pair(60, 40, 40, 30), 1).after(wide + "# again").svg("b")
+  expect svg == first_fitting(side_by_side(60, 40, 40, 30), 1).after(wide + "# again").svg("b")
   expect caption_of(svg).starts_with("b, coat {first.coat_code}, refit 1 (")
 
   refits = [
@@ -246,9 +246,9 @@ test "a refit is the same each time, and its caption tells it from others" {
     first.after(wide + "allowance 9"),
     first.after(with_pales(wide, [0, 5])),
     first.after(with_pales(wide, [0, 6])),
-    first_fitting(with_pales(pair(60, 40, 40, 30), [0, 5]), 1).after(wide),
+    first_fitting(with_pales(side_by_side(60, 40, 40, 30), [0, 5]), 1).after(wide),
     first.after(wide).after(wider),
-    first.after(pair(60, 40, 40, 42)).after(wider),
+    first.after(side_by_side(60, 40, 40, 42)).after(wider),
   ]
   expect Set.of(refits.map(each => copy caption_of(each.svg("b")).cut(')').0)).size == refits.size
   expect caption_of(svg).ends_with(")") and caption_of(refits[3].svg("b")).ends_with("), pale 5")
@@ -277,8 +277,8 @@ fn channel_share(print: Print, depth: F64) -> F64 {
 // In a first coat, about 2/3 and 2/5 run on this far, and channels take 1/5 of any line.
 test "arriving patches run on into a changed panel as far as any others" {
   set_time_limit(120s)
-  first = first_fitting(pair(long_seam, 40, 40, 50), each(1, 2))
-  print = paint(first.after(pair(long_seam, 40, 40, 70)).svg("b"))
+  first = first_fitting(side_by_side(long_seam, 40, 40, 50), each(1, 2))
+  print = paint(first.after(side_by_side(long_seam, 40, 40, 70)).svg("b"))
   expect 0.5 <= share_running_on(print, 10.0) < 0.9
   expect 0.25 < share_running_on(print, 20.0) < 0.6
   expect share_running_on(print, 50.0) < 0.05
@@ -293,7 +293,7 @@ test "arriving patches run on into a changed panel as far as any others" {
 test "patches run on from an edge that used to be open" {
   set_time_limit(120s)
   first = first_fitting(rectangle("a", 80, long_seam, 40), each(1, 2))
-  print = paint(first.after(pair(long_seam, 40, 40, 70)).svg("b"))
+  print = paint(first.after(side_by_side(long_seam, 40, 40, 70)).svg("b"))
   expect share_running_on(print, 10.0) >= 0.5 and share_running_on(print, 40.0) == 0.0
 }
 
@@ -301,7 +301,7 @@ test "patches run on from an edge that used to be open" {
 fn with_strip(width: Int, first_seams: Str) -> Fitting {
   other = rectangle("c", 80, long_seam, 40)
   first = first_fitting(rectangle("a", 80, long_seam, 40) + other + first_seams, 1)
-  first.after("{pair(long_seam, 40, 40, width)}{other}seam t b.right c.left")
+  first.after("{side_by_side(long_seam, 40, 40, width)}{other}seam t b.right c.left")
 }
 
 test "both parts of a divided patch keep its id and color, and only a narrow gusset joins them" {
@@ -323,8 +323,8 @@ test "both parts of a divided patch keep its id and color, and only a narrow gus
 
 test "small patches run on into a panel whose own have become larger, and stay small" {
   set_time_limit(120s)
-  first = first_fitting(pair(long_seam, 40, 40, 50), 1)
-  print = paint(first.after(pair(long_seam, 40, each(100, 400), 600)).svg("b"))
+  first = first_fitting(side_by_side(long_seam, 40, 40, 50), 1)
+  print = paint(first.after(side_by_side(long_seam, 40, each(100, 400), 600)).svg("b"))
   expect share_running_on(print, 2.0) > 0.85 and share_running_on(print, 10.0) >= 0.5
   expect share_running_on(print, 50.0) < 0.1
 }
@@ -396,7 +396,7 @@ test "in a first coat, a patch stays in place, and has the lowest pale of the pa
 
 test "a refit pales its new patches, and leaves those that arrive as they were printed" {
   (before, after) = each((0, 50), (20, 20), (50, 0))
-  (narrow, wide) = (pair(200, 40, 40, 50), pair(200, 40, 40, 90))
+  (narrow, wide) = (side_by_side(200, 40, 40, 50), side_by_side(200, 40, 40, 90))
   plain = first_fitting(narrow, 1).after(wide)
   paled = first_fitting(with_pales(narrow, [20, before]), 1).after(with_pales(wide, [20, after]))
   (printed, colors) = (colors_in(paled.svg("a")), colors_in(paled.svg("b")))

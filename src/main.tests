@@ -5,33 +5,43 @@ import server/scenarios {
 }
 import ./outline { Place }
 import ./painter { paint }
-import ./samples { rectangle, with_pales }
-
-const ear = "panel ear patches 30\nedge base 0,0 80,0\nedge rim 80,0 40,120 0,0\n"
+import ./samples { ear, rectangle, with_pales }
 
 // Runs a test's commands on a machine that has this pattern in the file "in".
 fn with_pattern(text: Str, scene: fn()) {
   scenarios.run(main, autostart: false, files: [("in", text)], scene)
 }
 
+fn saved(name: Str, folder: Str = "out") -> Text {
+  read_file("{folder}/{name}.svg") else panic("a picture")
+}
+
+fn is_saved(name: Str) -> Bool { read_file("out/{name}.svg") is not none }
+
+// The output starts with "coat CODE:", or in a refit with "coat CODE,".
+fn printed_code(outcome: CommandResult) -> Text {
+  ["coat", code, ..] = outcome.stdout.words().list() else panic("a coat's summary")
+  code[..code.size - 1]
+}
+
 test "each panel gets a picture at its true size" with scenarios {
   with_pattern(rectangle("a", 30, 20, 900) + "panel b mirrors a", () => {
     outcome = run_command("in out")
-    code = outcome.stdout[5..11]
+    code = printed_code(outcome)
     expect outcome
       == CommandResult { stdout: "coat {code}: 2 patches\na.svg: 1 patch\nb.svg: 1 patch\n" }
-    a = read_file("out/a.svg") else panic("a picture")
+    a = saved("a")
     expect a.contains(`width="120mm" height="98mm" viewBox="-25 -25 120 98"`)
     expect a.contains(`d="M0,0 30,0 30,20 0,20Z"`)
     expect a.contains(">a, coat {code}<") and not a.contains("guides")
-    expect read_file("out/b.svg")?.contains(`d="M0,0 0,20 -30,20 -30,0Z"`) == true
+    expect saved("b").contains(`d="M0,0 0,20 -30,20 -30,0Z"`)
   })
 }
 
 test "a patch carries on through the seam allowance, and around its corners" with scenarios {
   with_pattern(rectangle("a", 30, 20, 900) + "allowance 8", () => {
     expect run_command("in out").exit_code == 0
-    a = read_file("out/a.svg") else panic("a picture")
+    a = saved("a")
     expect a.contains(`viewBox="-18 -18 120 84"`) and a.contains(`stroke-width="16"`)
     expect a.contains("M30,0 0,0 0,-8 30,-8A8,8 0 0 1 38,0ZM30,20 30,0 38,0 38,20A8,8 0 0 1 30,28Z")
   })
@@ -42,8 +52,8 @@ test "the saved pictures show the same patch and color on both sides of a seam" 
   text = "{panels}seam s a.right b.left"
   with_pattern(each(text, with_pales(text, [0, 50]), with_pales(text, [90, 35])), () => {
     expect run_command("in out").exit_code == 0
-    a = paint(read_file("out/a.svg") else panic("a picture"))
-    b = paint(read_file("out/b.svg") else panic("a picture"))
+    a = paint(saved("a"))
+    b = paint(saved("b"))
     var seen = Set<Text>()
     for step in 0..100 {
       along = (F64(step) + 0.5) / 100.0
@@ -77,8 +87,8 @@ test "only sewn edges have notches, at their quarters" with scenarios {
     """
   with_pattern(text, () => {
     expect run_command("in out").exit_code == 0
-    expect read_file("out/a.svg")?.contains(` d="M10,-4 10,-8M20,-4 20,-8M30,-4 30,-8"`) == true
-    expect read_file("out/b.svg")?.contains(` d="M-34,0 -38,0M-20,-4 -20,-8M-10,-4 -10,-8"`) == true
+    expect saved("a").contains(` d="M10,-4 10,-8M20,-4 20,-8M30,-4 30,-8"`)
+    expect saved("b").contains(` d="M-34,0 -38,0M-20,-4 -20,-8M-10,-4 -10,-8"`)
   })
 }
 
@@ -98,9 +108,9 @@ test "a seed gives the same coat again, and another seed gives another" with sce
       each => run_command(each)
     )
     expect runs.all(outcome => outcome.exit_code == 0)
-    expect runs[0].stdout[5..11] != runs[2].stdout[5..11]
-    expect read_file("first/a.svg") == read_file("again/a.svg")
-    expect read_file("first/a.svg") != read_file("other/a.svg")
+    expect printed_code(runs[0]) != printed_code(runs[2])
+    expect saved("a", "first") == saved("a", "again")
+    expect saved("a", "first") != saved("a", "other")
   })
 }
 
@@ -110,7 +120,7 @@ test "a pattern gives the coat that it always has" with scenarios {
   with_pattern("{panels}seam s a.right b.left", () => {
     expect run_command(each("in out", "in out --seed 1")).stdout.lines()[0]
       == "coat fedbfd: 12 patches"
-    a = read_file("out/a.svg") else panic("a picture")
+    a = saved("a")
     expect a.contains(`id="patch-1" fill="#995623" d="M36.62,88.78 `)
     expect a.contains(`id="patch-12" fill="#9e5a24" d="M38.77,20.94 `)
   })
@@ -127,19 +137,21 @@ test "a pattern with areas gives the coat that it always has" with scenarios {
   })
 }
 
-const flank = "panel flank patches 60\nedge top 0,0 400,0\nedge rest 400,0 400,400 0,400 0,0\n"
+const plain_square =
+  "panel flank patches 60\nedge top 0,0 400,0\nedge rest 400,0 400,400 0,400 0,0\n"
+
 const fine_area = "area 200,200 radius 200 patches 3\n"
 const wider_area = "area 200,200 radius 210 patches 60\n"
 
 test "a covered area's patches don't count toward the limit" with scenarios {
-  with_pattern(flank + fine_area + wider_area, () => {
+  with_pattern(plain_square + fine_area + wider_area, () => {
     expect run_command("in out --max-patches 200")
       == CommandResult { stdout: "coat e088c8: 49 patches\nflank.svg: 49 patches\n" }
   })
 }
 
 test "an earlier area doesn't cover a later one" with scenarios {
-  with_pattern(flank + wider_area + fine_area, () => {
+  with_pattern(plain_square + wider_area + fine_area, () => {
     outcome = run_command("in out --max-patches 200")
     expect outcome.exit_code == 1 and outcome.stdout == ""
     expect outcome.stderr.contains("--max-patches")
@@ -147,9 +159,9 @@ test "an earlier area doesn't cover a later one" with scenarios {
 }
 
 // At a fade of 60, the first area touches the last one's circle from inside.
-fn flanks_with_fade(fade: Str) -> Text {
+fn nested_areas(fade: Str) -> Text {
   """
-    {flank}area 230,240 radius 100 patches 25 fade {fade}
+    {plain_square}area 230,240 radius 100 patches 25 fade {fade}
     area 0,400 radius 40 patches 45
     area 200,200 radius 210 patches 80 fade 20
     panel other mirrors flank
@@ -160,14 +172,14 @@ fn flanks_with_fade(fade: Str) -> Text {
 const spine = "seam spine: flank.top at 0,0 meets other.top at 0,0\n"
 
 test "an area whose fade touches a later circle from inside is covered" with scenarios {
-  with_pattern(flanks_with_fade("60"), () => {
+  with_pattern(nested_areas("60"), () => {
     stdout = "coat 8d9d3e: 63 patches\nflank.svg: 34 patches\nother.svg: 35 patches\n{spine}"
     expect run_command("in out") == CommandResult { stdout }
   })
 }
 
 test "an area that sticks out by 0.001 mm gives the coat that it always has" with scenarios {
-  with_pattern(flanks_with_fade("60.001"), () => {
+  with_pattern(nested_areas("60.001"), () => {
     stdout = "coat 7ec2ca: 66 patches\nflank.svg: 33 patches\nother.svg: 39 patches\n{spine}"
     expect run_command("in out") == CommandResult { stdout }
   })
@@ -178,7 +190,7 @@ test "a patch size in the wrong unit is refused before it fills the memory" with
     stderr = "giraffe: the coat would have more than about 2 patches: "
       + "check that patch sizes are in millimeters, or raise --max-patches\n"
     expect run_command("in out --max-patches 2") == CommandResult { exit_code: 1, stderr }
-    expect read_file("out/ear.svg") is none
+    expect not is_saved("ear")
   })
 }
 
@@ -187,7 +199,7 @@ test "every picture is saved even if nobody reads the output" with scenarios {
     process = start_command("in out")
     process.close_output()
     expect process.wait_for_exit(1m) == 141
-    expect read_file("out/a.svg") is not none and read_file("out/b.svg") is not none
+    expect is_saved("a") and is_saved("b")
   })
 }
 
@@ -196,7 +208,7 @@ test "a picture never replaces the pattern" with scenarios {
     write_file("out/ear.svg", ear)
     expect run_command("out/ear.svg out")
       == CommandResult { exit_code: 2, stderr: "giraffe: ear.svg would overwrite the pattern\n" }
-    expect read_file("out/ear.svg") == ear
+    expect saved("ear") == ear
   })
 }
 
@@ -243,11 +255,11 @@ test "every seam that doesn't fit is refused by name" with scenarios {
     """
   with_pattern(text, () => {
     expect run_command("in out") == CommandResult { exit_code: 1, stderr }
-    expect read_file("out/a.svg") is none
+    expect not is_saved("a")
   })
 }
 
-const printed = """
+const body_and_leg = """
   panel left patches 70
   edge spine 0,0 400,0
   edge rump 400,0 400,300
@@ -271,7 +283,7 @@ fn with_longer_leg(text: Str) -> Text {
 }
 
 const gusseted =
-  printed.replace("spine 0,0 400,0", "spine 0,0 150,0\nedge croup 150,0 400,0") + gusset
+  body_and_leg.replace("spine 0,0 400,0", "spine 0,0 150,0\nedge croup 150,0 400,0") + gusset
 
 const gusset = """
   panel gusset patches 70
@@ -317,7 +329,7 @@ test "a longer leg is the only panel to print again" with scenarios {
     seam tube: leg.back at 400,0 meets leg.front at 0,0
 
     """
-  expect_refit([printed], with_longer_leg(printed), stdout)
+  expect_refit([body_and_leg], with_longer_leg(body_and_leg), stdout)
 }
 
 test "a pattern that's only written differently keeps every panel" with scenarios {
@@ -355,7 +367,7 @@ test "a pattern that's only written differently keeps every panel" with scenario
     seam tube: leg.back at 400,0 meets leg.front at 0,0
 
     """
-  expect_refit([printed], rewritten, stdout, seed: 7)
+  expect_refit([body_and_leg], rewritten, stdout, seed: 7)
 }
 
 test "a gusset goes into an opened seam, whose edges are notched by hand" with scenarios {
@@ -374,7 +386,7 @@ test "a gusset goes into an opened seam, whose edges are notched by hand" with s
     notch right.croup by hand
 
     """
-  expect_refit([printed], gusseted, stdout)
+  expect_refit([body_and_leg], gusseted, stdout)
 }
 
 test "a new seam gets its second panel resewn, and a panel that's gone is unused" with scenarios {
@@ -392,7 +404,7 @@ test "a new seam gets its second panel resewn, and a panel that's gone is unused
     notch right.chest by hand
 
     """
-  expect_refit([printed], printed.cut_text("panel leg").0 + seams, stdout)
+  expect_refit([body_and_leg], body_and_leg.cut_text("panel leg").0 + seams, stdout)
 }
 
 test "a seam that slips by 0.4 mm is kept, and by 0.6 mm is resewn" with scenarios {
@@ -457,13 +469,13 @@ test "a second refit keeps a panel from the first" with scenarios {
     seam gusset-right: gusset.right at 0,0 meets right.croup at -150,0
 
     """
-  expect_refit([printed, gusseted], with_longer_leg(gusseted), stdout)
+  expect_refit([body_and_leg, gusseted], with_longer_leg(gusseted), stdout)
 }
 
 test "a refused pattern writes nothing, and an earlier one is named" with scenarios {
   (text, problem) = each(
     (
-      printed
+      body_and_leg
         .replace("top 0,0 400,0\nedge back 400,0", "top -2,0 402,0\nedge back 402,0")
         .replace("70,300 0,0", "70,300 -2,0"),
       "seam hip is refused",
@@ -481,7 +493,7 @@ test "a refused pattern writes nothing, and an earlier one is named" with scenar
     outcome = run_command("{command} --max-patches 9")
     expect outcome.exit_code == 1 and outcome.stdout == ""
     expect outcome.stderr.starts_with("giraffe: {prefix}{problem}")
-    expect read_file("out/ear.svg") is none and read_file("out/left.svg") is none
+    expect not is_saved("ear") and not is_saved("left")
   })
 }
 
@@ -500,7 +512,7 @@ test "an earlier pattern that's missing, or would be replaced, exits with 2" wit
     stderr = "giraffe: out/ear.svg: ear.svg would overwrite the pattern\n"
     expect run_command("in out --after out/ear.svg --after in")
       == CommandResult { exit_code: 2, stderr }
-    expect read_file("out/ear.svg") == ear
+    expect saved("ear") == ear
     expect run_command("in out --after x")
       == CommandResult { exit_code: 2, stderr: "giraffe: \"x\": no such file or folder\n" }
   })
@@ -517,7 +529,7 @@ test "a mistake in a pale is reported by its line" with scenarios {
   stderr = "giraffe: line {line}: pale must be a whole number from 0 to 90, so {word} won't do\n"
   with_pattern(text, () => {
     expect run_command("in out") == CommandResult { exit_code: 1, stderr }
-    expect read_file("out/ear.svg") is none
+    expect not is_saved("ear")
   })
 }
 
@@ -538,12 +550,12 @@ test "a pale panel says so in its caption and its line of output" with scenarios
     """
   with_pattern(text, () => {
     expect run_command("in out") == CommandResult { stdout }
-    expect read_file("out/leg.svg")?.contains(">leg, coat f6ccfd, pale 40<") == true
+    expect saved("leg").contains(">leg, coat f6ccfd, pale 40<")
   })
 }
 
 // The arguments end the two panels' lines.
-fn flanks(left: Str, right: Str = "") -> Text {
+fn left_and_right(left: Str, right: Str = "") -> Text {
   """
     panel left patches 70 {left}
     edge spine 0,0 400,0
@@ -560,7 +572,7 @@ fn tall_ear(ending: Str = "") -> Text {
 }
 
 test "a mirror is as pale as its original, unless it has a pale of its own" with scenarios {
-  text = flanks("pale 35")
+  text = left_and_right("pale 35")
     + "panel spare mirrors left pale 0\n"
     + tall_ear()
     + "panel ear2 mirrors ear pale 90\npanel ear3 mirrors ear2\n"
@@ -577,8 +589,8 @@ test "a mirror is as pale as its original, unless it has a pale of its own" with
     """
   with_pattern(text, () => {
     expect run_command("in out --seed 7") == CommandResult { stdout }
-    expect read_file("out/right.svg")?.contains(">right, coat f005ad, pale 35<") == true
-    expect read_file("out/spare.svg")?.contains(">spare, coat f005ad<") == true
+    expect saved("right").contains(">right, coat f005ad, pale 35<")
+    expect saved("spare").contains(">spare, coat f005ad<")
   })
 }
 
@@ -594,12 +606,12 @@ test "a panel whose pale differs is changed, however that's written" with scenar
     seam spine: left.spine at 0,0 meets right.spine at 0,0
 
     """
-  earlier = flanks("") + tall_ear("pale 20") + "{mirrors} pale 60"
-  expect_refit([earlier], flanks("pale 0") + tall_ear("pale 60") + mirrors, stdout)
+  earlier = left_and_right("") + tall_ear("pale 20") + "{mirrors} pale 60"
+  expect_refit([earlier], left_and_right("pale 0") + tall_ear("pale 60") + mirrors, stdout)
 }
 
 test "a pale is compared with the pattern just before" with scenarios {
-  first = flanks("pale 35") + tall_ear()
+  first = left_and_right("pale 35") + tall_ear()
   stdout = """
     coat 64fa4b, refit 2: 2 kept, 1 to print
     left.svg: kept
@@ -608,10 +620,8 @@ test "a pale is compared with the pattern just before" with scenarios {
     seam spine: left.spine at 0,0 meets right.spine at 0,0
 
     """
-  expect_refit([first, flanks("pale 35", "pale 35") + tall_ear("pale 1")], first, stdout)
+  expect_refit([first, left_and_right("pale 35", "pale 35") + tall_ear("pale 1")], first, stdout)
 }
-
-fn saved(name: Str) -> Text { read_file("out/{name}.svg") else panic("a picture") }
 
 // What a saved picture shows at each millimeter of a line that's 300 mm long.
 fn dots_along(name: Str, from: Place, to: Place) -> List<painter.Dot> {
@@ -753,8 +763,8 @@ table Found   | command: Str                           | is_other_coat: Bool {
 // Puts that in the folder "out", and returns the code of its coat.
 fn plant(name: Str, found: Found) -> Text {
   if found is :nothing { return "" }
-  code = copy run_command(found.command).stdout[5..11]
-  svg = read_file("drawn/{name}.svg") else panic("a picture")
+  code = printed_code(run_command(found.command))
+  svg = saved(name, "drawn")
   write_file("out/{name}.svg", match found {
     :not_text => concat([[0xff], svg])
     :no_caption => svg.replace(", coat ", " ").into_bytes()
@@ -781,7 +791,7 @@ test "a refit is refused just when it would replace a kept panel's picture of an
     outcome = run_command("in out --after first")
     after = names.map(name => read_file_bytes("out/{name}.svg"))
     if panels.find_where(((found, is_kept)) => is_kept and found.is_other_coat) is some(at) {
-      expect outcome == other_coat(names[at], codes[at], fresh.stdout[5..11])
+      expect outcome == other_coat(names[at], codes[at], printed_code(fresh))
       expect after == before
     } else {
       expect outcome == fresh and after == names.map(name => read_file_bytes("fresh/{name}.svg"))

@@ -1,6 +1,5 @@
 import vectors { vec2 }
-
-const ear = "panel ear patches 30\nedge base 0,0 80,0\nedge rim 80,0 40,120.5 0,0\n"
+import ./samples { ear }
 
 fn mistake_in(text: Str) -> Text {
   _ = read_pattern(text) catch Mistake(mistake) { return "{mistake.line}: {mistake.message}" }
@@ -8,7 +7,8 @@ fn mistake_in(text: Str) -> Text {
 }
 
 test "a panel is read in micrometers, past comments and blank lines" {
-  [found] = read_pattern("\u{feff}# A puppet\r\n\n{ear}  # The end").panels else panic("one panel")
+  text = "\u{feff}# A puppet\r\n\n{ear.replace("40,120", "40,120.5")}  # The end"
+  [found] = read_pattern(text).panels else panic("one panel")
   expect found.name == "ear" and found.patch_size == 30_000
   expect found.edges.map(edge => edge.name) == ["base", "rim"]
   expect found.corners()
@@ -16,12 +16,12 @@ test "a panel is read in micrometers, past comments and blank lines" {
 }
 
 test "a number is rounded to the nearest micrometer" {
-  found = read_pattern(ear.replace("40,120.5", "1.0006,8.1154")).panels[0]
+  found = read_pattern(ear.replace("40,120", "1.0006,8.1154")).panels[0]
   expect found.corners()[2] == Point { x: 1001, y: 8115 }
 }
 
 test "a panel that's drawn counterclockwise is the same panel" {
-  backward = "panel ear patches 30\nedge rim 0,0 40,120.5 40,120.5 80,0\nedge base 80,0 0,0"
+  backward = "panel ear patches 30\nedge rim 0,0 40,120 40,120 80,0\nedge base 80,0 0,0"
   expect read_pattern(backward).panels[0].edges == read_pattern(ear).panels[0].edges
 }
 
@@ -56,7 +56,7 @@ test "an outline that can't be cut out is refused" {
 }
 
 // The hem of `a` is 100 mm long, and that of `b` is 105.
-const pair = """
+const uneven_hems = """
   panel a patches 30
   edge hem 0,0 100,0
   edge rest 100,0 50,50 0,0
@@ -76,26 +76,26 @@ fn refused_seams(text: Str) -> List<Text> {
 
 test "edges may differ by exactly the ease, and no more, whichever is named first" {
   seam = each("seam waist a.hem b.hem", "seam waist b.hem a.hem")
-  expect refused_seams("{pair}{seam}\nease 5") == []
-  expect refused_seams("{pair}{seam}\nease 4.999") == ["waist"]
-  expect refused_seams("{pair}{seam}") == ["waist"]
+  expect refused_seams("{uneven_hems}{seam}\nease 5") == []
+  expect refused_seams("{uneven_hems}{seam}\nease 4.999") == ["waist"]
+  expect refused_seams("{uneven_hems}{seam}") == ["waist"]
 }
 
 test "a seam's own ease takes the place of the pattern's" {
-  expect refused_seams("ease 0\nseam waist a.hem b.hem ease 5\n{pair}") == []
-  expect refused_seams("ease 9\nseam waist a.hem b.hem ease 0\n{pair}") == ["waist"]
+  expect refused_seams("ease 0\nseam waist a.hem b.hem ease 5\n{uneven_hems}") == []
+  expect refused_seams("ease 9\nseam waist a.hem b.hem ease 0\n{uneven_hems}") == ["waist"]
 }
 
 test "a seam joins two edges that exist and aren't sewn yet" {
-  expect mistake_in("{pair}seam s a.hem")
+  expect mistake_in("{uneven_hems}seam s a.hem")
     == "7: expected: seam NAME PANEL.EDGE PANEL.EDGE [ease LENGTH]"
-  expect mistake_in("{pair}seam s a b") == "7: expected PANEL.EDGE, but found 'a'"
-  expect mistake_in("{pair}seam s a.hem c.hem") == "7: there's no panel named c"
-  expect mistake_in("{pair}seam s a.hem b.top") == "7: panel b has no edge named top"
-  expect mistake_in("{pair}seam s a.hem a.hem") == "7: a.hem is already sewn, in seam s"
-  expect mistake_in("{pair}seam s a.hem b.hem\nseam t a.rest b.hem")
+  expect mistake_in("{uneven_hems}seam s a b") == "7: expected PANEL.EDGE, but found 'a'"
+  expect mistake_in("{uneven_hems}seam s a.hem c.hem") == "7: there's no panel named c"
+  expect mistake_in("{uneven_hems}seam s a.hem b.top") == "7: panel b has no edge named top"
+  expect mistake_in("{uneven_hems}seam s a.hem a.hem") == "7: a.hem is already sewn, in seam s"
+  expect mistake_in("{uneven_hems}seam s a.hem b.hem\nseam t a.rest b.hem")
     == "8: b.hem is already sewn, in seam s"
-  expect mistake_in("{pair}seam s a.hem b.hem\nseam s a.rest b.rest")
+  expect mistake_in("{uneven_hems}seam s a.hem b.hem\nseam s a.rest b.rest")
     == "8: there's already a seam named s"
 }
 

@@ -1,5 +1,7 @@
 // Patterns that several modules' tests use.
 
+pub const ear = "panel ear patches 30\nedge base 0,0 80,0\nedge rim 80,0 40,120 0,0\n"
+
 // A panel whose edges are named top, right, bottom and left.
 pub fn rectangle(name: Str, width: Int, height: Int, patches: Int) -> Text {
   """
