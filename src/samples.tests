@@ -23,6 +23,37 @@ pub const slit = """
 
   """
 
+pub const two_squares = """
+  panel a patches 150
+  edge top 0,0 300,0
+  edge right 300,0 300,300
+  edge base 300,300 0,300
+  edge left 0,300 0,0
+  panel b mirrors a
+
+  """
+
+pub const sewn_squares = two_squares + "seam ab a.right b.right\n"
+
+pub const body_and_leg = """
+  panel left patches 70
+  edge spine 0,0 400,0
+  edge rump 400,0 400,300
+  edge hip 400,300 0,300
+  edge chest 0,300 0,0
+  area 200,300 radius 50 patches 50 fade 80
+  panel right mirrors left
+  panel leg patches 50
+  edge top 0,0 400,0
+  edge back 400,0 330,300
+  edge hoof 330,300 70,300
+  edge front 70,300 0,0
+  seam spine left.spine right.spine
+  seam hip left.hip leg.top
+  seam tube leg.back leg.front
+
+  """
+
 // Ends each of a pattern's `panel` lines with the next of these.
 pub fn with_pales(text: Str, pales: [Int]) -> Text {
   var lines = text.lines().map(line => copy line), count = 0
