@@ -1,4 +1,5 @@
-// These tests run the real main on a simulated machine.
+// These tests run the real main on a simulated machine. This file has first coats, and the helpers
+// that main_refits.tests, main_pale.tests and main_refusals.tests share.
 import vectors { vec2 }
 import server/scenarios { CommandResult, read_file, run_command, write_file }
 import ./painter { paint }
@@ -20,6 +21,31 @@ pub fn printed_code(outcome: CommandResult) -> Text {
   ["coat", code, ..] = outcome.stdout.words().list() else panic("a coat's summary")
   code[..code.size - 1]
 }
+
+// Prints each earlier pattern in turn, and then the one in "in". A panel's picture has to stay as
+// it was just when the output calls it kept or unused.
+pub fn run_refit(earlier: List<Text>, stdout: Str, seed: Int = 1) {
+  var options = "--seed {seed}"
+  for at, text in earlier {
+    write_file("old{at}", text)
+    expect run_command("old{at} out {options}").exit_code == 0
+    options.add(" --after old{at}")
+  }
+
+  lines = stdout.lines().filter(line => line.contains(".svg: "))
+  before = lines.map(line => read_file("out/{line.cut(':').0}"))
+  expect run_command("in out {options}") == CommandResult { stdout }
+  for at, line in lines {
+    stays = line.ends_with("kept") or line.ends_with("unused")
+    expect (read_file("out/{line.cut(':').0}") == before[at]) == stays
+  }
+}
+
+pub fn expect_refit(earlier: List<Text>, last: Str, stdout: Str, seed: Int = 1) {
+  with_pattern(last, () => run_refit(earlier, stdout, seed))
+}
+
+// ---- Pictures ----
 
 test "each panel gets a picture at its true size" with scenarios {
   with_pattern(rectangle("a", 30, 20, 900) + "panel b mirrors a", () => {
@@ -43,6 +69,24 @@ test "a patch carries on through the seam allowance, and around its corners" wit
     expect a.contains("M30,0 0,0 0,-8 30,-8A8,8 0 0 1 38,0ZM30,20 30,0 38,0 38,20A8,8 0 0 1 30,28Z")
   })
 }
+
+test "only sewn edges have notches, at their quarters" with scenarios {
+  text = """
+    panel a patches 900
+    edge bent 0,0 30,0 30,10
+    edge open 30,10 0,0
+    panel b mirrors a
+    seam s a.bent b.bent
+    allowance 8
+    """
+  with_pattern(text, () => {
+    expect run_command("in out").exit_code == 0
+    expect saved("a").contains(` d="M10,-4 10,-8M20,-4 20,-8M30,-4 30,-8"`)
+    expect saved("b").contains(` d="M-34,0 -38,0M-20,-4 -20,-8M-10,-4 -10,-8"`)
+  })
+}
+
+// ---- Seams ----
 
 test "the saved pictures show the same patch and color on both sides of a seam" with scenarios {
   panels = rectangle("a", 40, 120, 40) + rectangle("b", 30, 123, 25)
@@ -73,22 +117,6 @@ test "the saved pictures show the same patch and color on both sides of a seam" 
   })
 }
 
-test "only sewn edges have notches, at their quarters" with scenarios {
-  text = """
-    panel a patches 900
-    edge bent 0,0 30,0 30,10
-    edge open 30,10 0,0
-    panel b mirrors a
-    seam s a.bent b.bent
-    allowance 8
-    """
-  with_pattern(text, () => {
-    expect run_command("in out").exit_code == 0
-    expect saved("a").contains(` d="M10,-4 10,-8M20,-4 20,-8M30,-4 30,-8"`)
-    expect saved("b").contains(` d="M-34,0 -38,0M-20,-4 -20,-8M-10,-4 -10,-8"`)
-  })
-}
-
 test "the output says which ends of each seam meet" with scenarios {
   panels = rectangle("a", 3, 2, 9000) + rectangle("b", 3, 2, 9000) + "panel c mirrors a\n"
   with_pattern("{panels}seam twisted a.left b.left\nseam level a.right c.right", () => {
@@ -98,6 +126,8 @@ test "the output says which ends of each seam meet" with scenarios {
     ]
   })
 }
+
+// ---- The same coat every time ----
 
 test "a seed gives the same coat again, and another seed gives another" with scenarios {
   with_pattern(rectangle("a", 60, 60, 40), () => {
@@ -134,6 +164,8 @@ test "a pattern with areas gives the coat that it always has" with scenarios {
   })
 }
 
+// ---- Covered areas ----
+
 const plain_square =
   "panel flank patches 60\nedge top 0,0 400,0\nedge rest 400,0 400,400 0,400 0,0\n"
 
@@ -166,131 +198,18 @@ fn nested_areas(fade: Str) -> Text {
     """
 }
 
-const spine = "seam spine: flank.top at 0,0 meets other.top at 0,0\n"
+const spine_line = "seam spine: flank.top at 0,0 meets other.top at 0,0\n"
 
 test "an area whose fade touches a later circle from inside is covered" with scenarios {
   with_pattern(nested_areas("60"), () => {
-    stdout = "coat 8d9d3e: 63 patches\nflank.svg: 34 patches\nother.svg: 35 patches\n{spine}"
+    stdout = "coat 8d9d3e: 63 patches\nflank.svg: 34 patches\nother.svg: 35 patches\n{spine_line}"
     expect run_command("in out") == CommandResult { stdout }
   })
 }
 
 test "an area that sticks out by 0.001 mm gives the coat that it always has" with scenarios {
   with_pattern(nested_areas("60.001"), () => {
-    stdout = "coat 7ec2ca: 66 patches\nflank.svg: 33 patches\nother.svg: 39 patches\n{spine}"
+    stdout = "coat 7ec2ca: 66 patches\nflank.svg: 33 patches\nother.svg: 39 patches\n{spine_line}"
     expect run_command("in out") == CommandResult { stdout }
   })
-}
-
-// Prints each earlier pattern in turn, and then the one in "in". A panel's picture has to stay as
-// it was just when the output calls it kept or unused.
-pub fn run_refit(earlier: List<Text>, stdout: Str, seed: Int = 1) {
-  var options = "--seed {seed}"
-  for at, text in earlier {
-    write_file("old{at}", text)
-    expect run_command("old{at} out {options}").exit_code == 0
-    options.add(" --after old{at}")
-  }
-
-  lines = stdout.lines().filter(line => line.contains(".svg: "))
-  before = lines.map(line => read_file("out/{line.cut(':').0}"))
-  expect run_command("in out {options}") == CommandResult { stdout }
-  for at, line in lines {
-    stays = line.ends_with("kept") or line.ends_with("unused")
-    expect (read_file("out/{line.cut(':').0}") == before[at]) == stays
-  }
-}
-
-pub fn expect_refit(earlier: List<Text>, last: Str, stdout: Str, seed: Int = 1) {
-  with_pattern(last, () => run_refit(earlier, stdout, seed))
-}
-
-test "a pale panel says so in its caption and its line of output" with scenarios {
-  text = """
-    panel leg patches 50 pale 40
-    edge top 0,0 400,0
-    edge back 400,0 330,300
-    edge hoof 330,300 70,300
-    edge front 70,300 0,0
-    seam tube leg.back leg.front
-    """
-  stdout = """
-    coat f6ccfd: 41 patches
-    leg.svg: 41 patches, pale 40
-    seam tube: leg.back at 400,0 meets leg.front at 0,0
-
-    """
-  with_pattern(text, () => {
-    expect run_command("in out") == CommandResult { stdout }
-    expect saved("leg").contains(">leg, coat f6ccfd, pale 40<")
-  })
-}
-
-// The arguments end the two panels' lines.
-fn left_and_right(left: Str, right: Str = "") -> Text {
-  """
-    panel left patches 70 {left}
-    edge spine 0,0 400,0
-    edge rest 400,0 400,300 0,300 0,0
-    area 200,300 radius 50 patches 50 fade 80
-    panel right mirrors left {right}
-    seam spine left.spine right.spine
-
-    """
-}
-
-fn tall_ear(ending: Str = "") -> Text {
-  "panel ear patches 30 {ending}\nedge rim 0,0 120,0 60,180 0,0\n"
-}
-
-test "a mirror is as pale as its original, unless it has a pale of its own" with scenarios {
-  text = left_and_right("pale 35")
-    + "panel spare mirrors left pale 0\n"
-    + tall_ear()
-    + "panel ear2 mirrors ear pale 90\npanel ear3 mirrors ear2\n"
-  stdout = """
-    coat f005ad: 141 patches
-    left.svg: 31 patches, pale 35
-    right.svg: 34 patches, pale 35
-    spare.svg: 31 patches
-    ear.svg: 15 patches
-    ear2.svg: 18 patches, pale 90
-    ear3.svg: 17 patches, pale 90
-    seam spine: left.spine at 0,0 meets right.spine at 0,0
-
-    """
-  with_pattern(text, () => {
-    expect run_command("in out --seed 7") == CommandResult { stdout }
-    expect saved("right").contains(">right, coat f005ad, pale 35<")
-    expect saved("spare").contains(">spare, coat f005ad<")
-  })
-}
-
-test "a panel whose pale differs is changed, however that's written" with scenarios {
-  mirrors = "panel ear2 mirrors ear\npanel ear3 mirrors ear2"
-  stdout = """
-    coat 3f4a43, refit 1: 3 kept, 2 to print
-    left.svg: kept
-    right.svg: kept
-    ear.svg: changed
-    ear2.svg: changed
-    ear3.svg: kept
-    seam spine: left.spine at 0,0 meets right.spine at 0,0
-
-    """
-  earlier = left_and_right("") + tall_ear("pale 20") + "{mirrors} pale 60"
-  expect_refit([earlier], left_and_right("pale 0") + tall_ear("pale 60") + mirrors, stdout)
-}
-
-test "a pale is compared with the pattern just before" with scenarios {
-  first = left_and_right("pale 35") + tall_ear()
-  stdout = """
-    coat 64fa4b, refit 2: 2 kept, 1 to print
-    left.svg: kept
-    right.svg: kept
-    ear.svg: changed
-    seam spine: left.spine at 0,0 meets right.spine at 0,0
-
-    """
-  expect_refit([first, left_and_right("pale 35", "pale 35") + tall_ear("pale 1")], first, stdout)
 }
