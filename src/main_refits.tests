@@ -4,7 +4,7 @@ import server/scenarios
 import ./main { expect_refit, run_refit, saved, with_pattern }
 import ./outline { Place }
 import ./painter { paint }
-import ./samples { body_and_leg, sewn_squares, two_squares }
+import ./samples { backed_ear, body_and_leg, large_ear, sewn_squares, two_squares }
 
 fn with_longer_leg(text: Str) -> Text {
   text.replace("330,300", "330,360").replace("70,300", "70,360")
@@ -94,6 +94,30 @@ test "a second refit keeps a panel from the first" with scenarios {
   expect_refit([body_and_leg, gusseted], with_longer_leg(gusseted), stdout)
 }
 
+test "a panel that's only moved is changed, and so is its mirror" with scenarios {
+  moved =
+    backed_ear.replace("0,0 120,0", "10,0 130,0").replace("120,0 60,180 0,0", "130,0 70,180 10,0")
+  stdout = """
+    coat 90bf80, refit 1: 0 kept, 2 to print
+    ear.svg: changed
+    back.svg: changed
+    seam outer: ear.rim at 130,0 meets back.rim at -130,0
+
+    """
+  expect_refit([backed_ear], moved, stdout)
+}
+
+test "a panel that comes back after a fitting without it is new" with scenarios {
+  stdout = """
+    coat 90bf80, refit 2: 1 kept, 1 to print
+    ear.svg: kept
+    back.svg: new
+    seam outer: ear.rim at 120,0 meets back.rim at -120,0
+
+    """
+  expect_refit([backed_ear, large_ear], backed_ear, stdout)
+}
+
 test "a panel that's renamed only in case is new, and its file isn't unused" with scenarios {
   renamed = two_squares.replace("panel b", "panel B") + "seam ab a.right B.right"
   stdout = """
@@ -173,6 +197,30 @@ test "a seam that slips by 0.4 mm is kept, and by 0.6 mm is resewn" with scenari
 
     """
   expect_refit([whole], halved, stdout)
+}
+
+// Two triangles, whose seam starts at 0,0 on a, and at this x on b.
+fn slipped_seam(x: Str) -> Text {
+  """
+    panel a patches 60
+    edge top 0,0 200,0
+    edge rest 200,0 0,200 0,0
+    panel b patches 60
+    edge top {x},0 200,0
+    edge rest 200,0 0,-200 0,0 {x},0
+    seam s a.top b.top
+    """
+}
+
+test "a seam that slips by 0.4 mm at each of two refits is resewn at the second" with scenarios {
+  stdout = """
+    coat 974b37, refit 2: 1 kept, 1 to print
+    a.svg: kept
+    b.svg: resewn
+    seam s: a.top at 0,0 meets b.top at 0.8,0
+
+    """
+  expect_refit([slipped_seam("0"), slipped_seam("0.4")], slipped_seam("0.8"), stdout)
 }
 
 // ---- Edges to notch by hand ----

@@ -1,7 +1,7 @@
 // Runs that are refused or cut short: their messages, their exit codes and what's left on the disk.
 import server/scenarios { CommandResult, read_file_bytes, run_command, start_command, write_file }
 import ./main { is_saved, printed_code, saved, with_pattern }
-import ./samples { body_and_leg, ear, rectangle, sewn_squares, with_pales }
+import ./samples { backed_ear, body_and_leg, ear, large_ear, rectangle, sewn_squares, with_pales }
 
 // ---- Mistakes in a pattern ----
 
@@ -14,6 +14,24 @@ test "a mistake in the pattern exits with 1, and a missing file with 2" with sce
 
     expect run_command("x out")
       == CommandResult { exit_code: 2, stderr: "giraffe: \"x\": no such file or folder\n" }
+  })
+}
+
+test "an edge that's sewn twice, or an outline that crosses itself, writes nothing" with scenarios {
+  (rest, problem) = each(
+    (
+      "panel back mirrors ear\npanel lining mirrors ear\n"
+        + "seam outer ear.rim back.rim\nseam inner lining.rim ear.rim\n",
+      "line 7: ear.rim is already sewn, in seam outer",
+    ),
+    (
+      "panel bow patches 40\nedge all 0,0 90,0 0,90 90,90 0,0\n",
+      "line 4: panel bow: its outline crosses or touches itself, on a line from 90,0",
+    ),
+  )
+  with_pattern(large_ear + rest, () => {
+    expect run_command("in out") == CommandResult { exit_code: 1, stderr: "giraffe: {problem}\n" }
+    expect not ["ear", "back", "lining", "bow"].any(name => is_saved(name))
   })
 }
 
@@ -86,6 +104,45 @@ test "every seam that doesn't fit is refused by name" with scenarios {
   })
 }
 
+// The edges of its seam differ by 5 mm.
+fn sleeve_and_cuff(seam_ease: Str, usual_ease: Str) -> Text {
+  """
+    # The seam comes first, and the cuff is drawn counterclockwise.
+    seam wrist sleeve.hem cuff.top ease {seam_ease}
+    ease {usual_ease}
+
+    panel sleeve patches 80
+    edge rest 0,200 0,0 300,0 300,200
+    edge hem 300,200 0,200  # 300 mm
+    panel cuff patches 50 pale 040
+    edge top 305,0 0,0  # 305 mm
+    edge rest 0,0 0,100 305,100 305,0
+
+    """
+}
+
+test "a seam is accepted at exactly its own ease, though the pattern's is less" with scenarios {
+  stdout = """
+    coat e2cffa: 25 patches
+    sleeve.svg: 14 patches
+    cuff.svg: 16 patches, pale 40
+    seam wrist: sleeve.hem at 300,200 meets cuff.top at 305,0
+
+    """
+  with_pattern(sleeve_and_cuff("5", "0"), () => {
+    expect run_command("in out") == CommandResult { stdout }
+  })
+}
+
+test "a seam is refused just past its own ease, though the pattern's is more" with scenarios {
+  stderr = "giraffe: seam wrist is refused: sleeve.hem is 300 mm and cuff.top is 305 mm, "
+    + "which differ by 5 mm, and the ease is 4.999 mm\n"
+  with_pattern(sleeve_and_cuff("4.999", "9"), () => {
+    expect run_command("in out") == CommandResult { exit_code: 1, stderr }
+    expect not is_saved("sleeve") and not is_saved("cuff")
+  })
+}
+
 // ---- The limit on patches ----
 
 test "a patch size in the wrong unit is refused before it fills the memory" with scenarios {
@@ -126,6 +183,15 @@ test "an earlier pattern that's missing, or would be replaced, exits with 2" wit
     expect saved("ear") == ear
     expect run_command("in out --after x")
       == CommandResult { exit_code: 2, stderr: "giraffe: \"x\": no such file or folder\n" }
+  })
+}
+
+test "a new panel's picture never replaces an earlier pattern" with scenarios {
+  with_pattern(backed_ear, () => {
+    write_file("out/back.svg", large_ear)
+    stderr = "giraffe: out/back.svg: back.svg would overwrite the pattern\n"
+    expect run_command("in out --after out/back.svg") == CommandResult { exit_code: 2, stderr }
+    expect saved("back") == large_ear and not is_saved("ear")
   })
 }
 

@@ -23,6 +23,10 @@ pub const slit = """
 
   """
 
+// A larger ear than `ear`, before and after its back is sewn on.
+pub const large_ear = "panel ear patches 40\nedge base 0,0 120,0\nedge rim 120,0 60,180 0,0\n"
+pub const backed_ear = large_ear + "panel back mirrors ear\nseam outer ear.rim back.rim\n"
+
 pub const two_squares = """
   panel a patches 150
   edge top 0,0 300,0
