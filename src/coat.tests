@@ -1,13 +1,11 @@
 import ./outline { Place }
-import ./reader
 import ./samples { rectangle }
+import ./specimens { Specimen }
 
 // The area in square millimeters that each patch won, with its share of the channels, counting only
 // the triangles that `is_counted` accepts, by their panel and place.
 fn areas_won(text: Str, seed: Int, is_counted: fn(Int, Place) -> Bool) -> Map<Int, F64> {
-  found = reader.read_pattern(text)
-  sewn = Cloth(found, 1_000_000)
-  grown = Coat(found.panels, sewn, seed)
+  Specimen { sewn, grown, .. } = Specimen(text, seed, max_vertices: 1_000_000)
   var areas = Map<Int, F64>()
   for panel, piece in sewn.pieces {
     for first in 0..piece.mesh.starts.size by 3 {

@@ -9,6 +9,7 @@ import ./sketches {
   Site, Sketch, fractions_at, gap_from, length_of, place_along, random_comb, random_fittings,
   random_quilts, random_sketch,
 }
+import ./specimens { Specimen, patches_at }
 import ./tracing { Shape, Tracer }
 
 fn first_fitting(text: Str, seed: Int) -> Fitting {
@@ -28,14 +29,6 @@ fn colors_in(svg: Str) -> Map<Text, Text> {
   }
 
   colors
-}
-
-// Unlike a picture's, these shapes aren't rounded.
-fn patches_at(shapes: [Shape], place: Place) -> List<Int> {
-  shapes.filter_map(shape => {
-    turns = shape.loops.sum(corners => winding_number(corners, place))
-    if turns % 2 != 0 { shape.patch } else { none }
-  })
 }
 
 fn is_among(site: Site, sites: [Site]) -> Bool { sites.any(each => each.is_near(site, 1e-7)) }
@@ -110,9 +103,7 @@ fn expect_seams_to_meet(
 
 fn expect_true_refits(sketches: [Sketch], seed: Int) {
   var fitted = first_fitting(sketches[0].text, seed), shapes = Map<Int, List<Shape>>()
-  whole = Cloth(fitted.plan.puppet, 1_000_000)
-  first_coat = Coat(fitted.plan.puppet.panels, whole, seed)
-  for at, piece in whole.pieces { shapes[at] = Tracer(piece, first_coat).shapes() }
+  for at, traced in Specimen(sketches[0].text, seed, 1_000_000).shapes() { shapes[at] = traced }
 
   var used = Map<Text, Text>(), forced = List<Site>()
   for before, sketch in sketches[1..] {

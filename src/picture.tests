@@ -8,6 +8,7 @@ import ./painter { Dot, Print, blank, distance_to_loop, paint, winding_number }
 import ./reader
 import ./samples { rectangle, slit }
 import ./sketches { gap_from, random_comb, random_sketch }
+import ./specimens { Specimen, patches_at }
 
 const cream = "#f4e8cf"
 const dark = "#202020"
@@ -15,13 +16,6 @@ const guide = Dot { id: "guides", color: dark }
 
 // What a panel's picture should show. Its corners run clockwise.
 data Model { corners: List<Place>, allowance: F64, shapes: List<Shape>, colors: List<Color> }
-
-fn Model.patches_at(self, place: Place) -> List<Int> {
-  @shapes.filter_map(shape => {
-    turns = shape.loops.sum(corners => winding_number(corners, place))
-    if turns % 2 != 0 { shape.patch } else { none }
-  })
-}
 
 fn inward(along: Place) -> Place { vec2(-along.y, along.x).normalize_or_zero() }
 
@@ -74,7 +68,7 @@ fn Model.is_on_guide(self, place: Place) -> Bool {
 // on a guide, which has gaps.
 fn Model.dots_for(self, place: Place) -> List<Dot> {
   if @is_inside(place) {
-    return match @patches_at(place) {
+    return match patches_at(@shapes, place) {
       [] => [Dot { id: "panel", color: cream }]
       [patch] => [Dot { id: "patch-{patch + 1}", color: @colors[patch].hex() }]
       else => []
@@ -84,7 +78,7 @@ fn Model.dots_for(self, place: Place) -> List<Dot> {
   past_allowance = distance_to_loop(@corners, place) - @allowance
   if past_allowance > 0.5 { return [blank] }
   if past_allowance > 0.0 { return [Dot { id: "", color: dark }] }
-  patches = @sources(place).flat_map(source => @patches_at(source))
+  patches = @sources(place).flat_map(source => patches_at(@shapes, source))
   var dots = patches.map(patch => Dot { id: "", color: @colors[patch].hex() })
   if patches.is_empty() { dots.push(Dot { id: "", color: cream }) }
   if @is_on_guide(place) { dots.push(guide) }
@@ -173,15 +167,20 @@ fn expect_dashes(print: Print, model: Model, is_outer: Bool) {
   expect too_long == []
 }
 
+fn Specimen.print(self, index: Int) -> Print {
+  paint(draw(@puppet, index, @sewn.pieces[index], @grown).svg)
+}
+
+// The first panel's picture.
+fn print_of(text: Str) -> Print { Specimen(text, 1).print(0) }
+
 // Draws each panel, and checks it against the coat. The outlines and the allowance are the test's.
 fn expect_true_pictures(text: Str, seed: Int, outlines: [List<Place>], allowance: F64) {
-  puppet = reader.read_pattern(text)
-  sewn = Cloth(puppet, 100_000)
-  grown = Coat(puppet.panels, sewn, seed)
+  specimen = Specimen(text, seed)
+  shapes = specimen.shapes()
   for index, corners in outlines {
-    shapes = Tracer(sewn.pieces[index], grown).shapes()
-    print = paint(draw(puppet, index, sewn.pieces[index], grown).svg)
-    model = Model { corners, allowance, shapes, colors: grown.colors }
+    print = specimen.print(index)
+    model = Model { corners, allowance, shapes: shapes[index], colors: specimen.grown.colors }
     expect_to_show(print, model)
     for is_outer in [false, true] { expect_dashes(print, model, is_outer) }
   }
@@ -255,13 +254,6 @@ test "neither the allowance nor a notch reaches into the panel across a narrow d
 
   // This is where a notch of the dart's other side would be.
   expect print_of(text).dot_at(vec2(40.0, 45.0)).color != dark
-}
-
-// The first panel's picture.
-fn print_of(text: Str) -> Print {
-  puppet = reader.read_pattern(text)
-  sewn = Cloth(puppet, 100_000)
-  paint(draw(puppet, 0, sewn.pieces[0], Coat(puppet.panels, sewn, 1)).svg)
 }
 
 test "notches show over the allowance, and the ruler is 100 mm long" {

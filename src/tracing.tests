@@ -4,43 +4,19 @@ import ./cloth { Cloth }
 import ./reader
 import ./samples { rectangle, slit }
 import ./sketches { place_along, random_sketch }
-
-// Counts the borders that a ray to the right crosses, and uses nothing of the mesh.
-fn Shape.covers(self, place: Place) -> Bool {
-  var is_inside = false
-  for corners in @loops {
-    for at, a in corners {
-      b = corners[(at + 1) % corners.size]
-      if (a.y > place.y) == (b.y > place.y) { continue }
-      if place.x < a.x + (place.y - a.y) / (b.y - a.y) * (b.x - a.x) { is_inside = not is_inside }
-    }
-  }
-
-  is_inside
-}
-
-fn patches_at(shapes: [Shape], x: F64, y: F64) -> List<Int> {
-  shapes.filter(shape => shape.covers(vec2(x, y))).map(shape => shape.patch)
-}
-
-fn trace_panels(text: Str, seed: Int) -> List<List<Shape>> {
-  found = reader.read_pattern(text)
-  sewn = Cloth(found, 100_000)
-  grown = Coat(found.panels, sewn, seed)
-  sewn.pieces.map(piece => Tracer(piece, grown).shapes())
-}
+import ./specimens { Specimen, patches_at }
 
 // Far enough inside an edge to be clear of rounding.
 const hair = 1e-9
 
 test "the same patch is on both sides of an eased seam, all the way along" {
   text = "{rectangle("a", 60, 200, 60)}{rectangle("b", 30, 210, 35)}seam s a.right b.left ease 10"
-  [a, b] = trace_panels(text, each(0..6)) else panic("two panels")
+  [a, b] = Specimen(text, each(0..6)).shapes() else panic("two panels")
   var seen = Set<List<Int>>()
   for step in 0..400 {
     along = (F64(step) + 0.37) / 400.0
-    here = patches_at(a, 60.0 - hair, 200.0 * along)
-    expect here == patches_at(b, hair, 210.0 * along)
+    here = patches_at(a, vec2(60.0 - hair, 200.0 * along))
+    expect here == patches_at(b, vec2(hair, 210.0 * along))
     _ = seen.add(here)
   }
 
@@ -48,20 +24,21 @@ test "the same patch is on both sides of an eased seam, all the way along" {
 }
 
 test "patches continue across a dart" {
-  [shapes] = trace_panels("{slit}seam dart slit.down slit.up", each(0..6)) else panic("one panel")
+  [shapes] =
+    Specimen("{slit}seam dart slit.down slit.up", each(0..6)).shapes() else panic("one panel")
   for step in 0..200 {
     along = (F64(step) + 0.37) / 200.0
     gap = 0.1 * (1.0 - along) + hair
-    expect patches_at(shapes, 50.0 - gap, 90.0 * along)
-      == patches_at(shapes, 50.0 + gap, 90.0 * along)
+    expect patches_at(shapes, vec2(50.0 - gap, 90.0 * along))
+      == patches_at(shapes, vec2(50.0 + gap, 90.0 * along))
   }
 }
 
 test "no place is in two patches, and the channels take a modest share" {
-  [shapes] = trace_panels(rectangle("a", 160, 160, 40), each(0..3)) else panic("one panel")
+  [shapes] = Specimen(rectangle("a", 160, 160, 40), each(0..3)).shapes() else panic("one panel")
   var rng = random.new(1), in_channels = 0
   for _ in 0..1000 {
-    here = patches_at(shapes, 160.0 * rng.float(), 160.0 * rng.float())
+    here = patches_at(shapes, vec2(160.0 * rng.float(), 160.0 * rng.float()))
     expect here.size <= 1
     if here.is_empty() { in_channels += 1 }
   }
@@ -85,14 +62,13 @@ test "each vertex is inside just the patch that owns it" (seed: Int, has_plain_r
   for vertex, place in piece.mesh.places {
     inside = place.mix(vec2(9.1, 9.3), hair)
     expected: List<Int> = if spot_marks[vertex].owner() is some(patch) { [patch] } else { [] }
-    expect patches_at(shapes, inside.x, inside.y) == expected
+    expect patches_at(shapes, inside) == expected
   }
 }
 
 test "the rim's stretches have the patch that's just inside them" {
-  found = reader.read_pattern(rectangle("a", 100, 30, 30))
-  sewn = Cloth(found, 100_000)
-  tracer = Tracer(sewn.pieces[0], Coat(found.panels, sewn, each(0..3)))
+  specimen = Specimen(rectangle("a", 100, 30, 30), each(0..3))
+  tracer = Tracer(specimen.sewn.pieces[0], specimen.grown)
   (shapes, stretches) = (tracer.shapes(), tracer.stretches())
   for step in 0..200 {
     x = (F64(step) + 0.37) / 2.0
@@ -101,7 +77,7 @@ test "the rim's stretches have the patch that's just inside them" {
       if is_here { patch } else { none }
     })
 
-    expect along_top == patches_at(shapes, x, hair)
+    expect along_top == patches_at(shapes, vec2(x, hair))
   }
 }
 
@@ -120,7 +96,7 @@ fn Shape.area(self) -> F64 {
 test "channels are about a tenth as wide as the patches, large or small" {
   size = each(10, 200)
   [shapes] =
-    trace_panels(rectangle("a", 7 * size, 7 * size, size), each(1, 2)) else panic("one panel")
+    Specimen(rectangle("a", 7 * size, 7 * size, size), each(1, 2)).shapes() else panic("one panel")
   covered = shapes.sum(shape => shape.area()) / F64(49 * size * size)
   expect 0.08 < 1.0 - covered.sqrt() < 0.12
 }
@@ -133,12 +109,12 @@ test "any two panels match along their seam" (sizes: [Width; 4], patches: [Grain
   set_time_limit(120s)
   first = rectangle("a", sizes[0], sizes[1], patches[0])
   second = rectangle("b", sizes[2], sizes[3], patches[1])
-  [a, b] =
-    trace_panels("{first}{second}seam s a.bottom b.left ease 60", seed) else panic("two panels")
+  [a, b] = Specimen("{first}{second}seam s a.bottom b.left ease 60", seed).shapes()
+    else panic("two panels")
   for step in 0..50 {
     along = (F64(step) + 0.37) / 50.0
-    expect patches_at(a, F64(sizes[0]) * along, F64(sizes[1]) - hair)
-      == patches_at(b, hair, F64(sizes[3]) * (1.0 - along))
+    expect patches_at(a, vec2(F64(sizes[0]) * along, F64(sizes[1]) - hair))
+      == patches_at(b, vec2(hair, F64(sizes[3]) * (1.0 - along)))
   }
 }
 
@@ -147,20 +123,19 @@ test "a sliver, and a panel two kilometers wide, are mostly covered with patches
     ("patches 100\nedge all 0,0 5000,0 5000,0.001 0,0", 2.5),
     ("patches 1e6\nedge all -1e6,-1e6 1e6,-1e6 1e6,1e6 -1e6,-1e6", 2e12),
   )
-  covered = trace_panels("panel a {panel}", 1)[0].sum(shape => shape.area())
+  covered = Specimen("panel a {panel}", 1).shapes()[0].sum(shape => shape.area())
   expect 0.7 * area < covered < area
 }
 
 test "in any puppet, each seam has the same patches on both sides" (seed: Int) {
   sketch = random_sketch(seed)
-  shapes = trace_panels(sketch.text, seed)
+  shapes = Specimen(sketch.text, seed).shapes()
   for [first, second] in sketch.seams {
     for step in 0..50 {
       along = (F64(step) + 0.37) / 50.0
       here = place_along(sketch.edge(first), along, hair)
       there = place_along(sketch.edge(second), 1.0 - along, hair)
-      expect patches_at(shapes[first.panel], here.x, here.y)
-        == patches_at(shapes[second.panel], there.x, there.y)
+      expect patches_at(shapes[first.panel], here) == patches_at(shapes[second.panel], there)
     }
   }
 }
@@ -170,14 +145,14 @@ fn patches_on(shapes: [Shape]) -> Set<Int> { Set.of(shapes.map(shape => shape.pa
 test "no patch jumps a slit, or the gap between two panels that aren't sewn" (seed: Int) {
   // The second panel lies right on top of the first.
   [first, second] =
-    trace_panels(slit + slit.replace("slit", "loose"), seed) else panic("two panels")
+    Specimen(slit + slit.replace("slit", "loose"), seed).shapes() else panic("two panels")
   expect not patches_on(first).has_any(patches_on(second))
 
   // From the slit's upper third, the way around its tip is more than two patches long.
   var left = Set<Int>(), right = Set<Int>()
   for y in 0..30 {
-    left.extend(patches_at(first, 49.8, F64(y) + 0.5))
-    right.extend(patches_at(first, 50.2, F64(y) + 0.5))
+    left.extend(patches_at(first, vec2(49.8, F64(y) + 0.5)))
+    right.extend(patches_at(first, vec2(50.2, F64(y) + 0.5)))
   }
 
   expect not left.has_any(right)
