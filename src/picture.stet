@@ -2,7 +2,8 @@
 // millimeters.
 import markup
 import ./cloth { Piece }
-import ./coat { Coat, Color, channel_color }
+import ./coat { Coat }
+import ./color { Color, channel_color }
 import ./guides { Band }
 import ./notches { notches_on }
 import ./outline { Place, to_mm }
