@@ -4,11 +4,11 @@ import graph
 import ./cloth { Pin }
 import ./growth { Grower, Reached }
 import ./marks { to_patches }
+import ./register { Part, PatchId }
 
-// A patch, or one part of a divided one. It's the nearest at these pins, and grows on from
-// `sources`.
+// One part of a patch. It's the nearest at these pins, and grows on from `sources`.
 pub data Arrival {
-  patch: Size,
+  part: Part,
   pins: List<Pin>,
   sources: List<Reached>,
   // Small patches keep their own pace on a panel of larger ones, or they'd overrun each other right
@@ -51,12 +51,12 @@ fn flank(along: [Pin], start: Int, step: Int) -> List<Reached> {
 // A patch that only comes as near as a channel doesn't arrive.
 fn runs_along(along: [Pin], sizes: Map<Int, F64>) -> List<Run> {
   var runs = List<Run>(), start = 0
-  for pins in along.chunks_by(pin => pin.sample.mark.patch) {
+  for pins in along.chunks_by(pin => pin.sample.mark.part) {
     if pins.any(pin => pin.sample.mark.owner() is not none) {
       flanks = flank(along, start - 1, -1) + flank(along, start + pins.size, 1)
       growth = pins.sum(pin => sizes[pin.spot]) / pins.sum(pin => pin.sample.patch_size)
       runs.push(Run {
-        patch: pins[0].sample.mark.patch,
+        part: pins[0].sample.mark.part,
         pins,
         sources: pins.map(winner_at) + flanks,
         slowness: max(growth, 1.0),
@@ -117,36 +117,36 @@ fn restore_centers(edit runs: [Run], edit grower: Grower) {
 
 // One part of a patch, as a kept edge has it. The same part may have another number on the next
 // panel, so numbers can only be compared along one edge.
-data Part { edge: Int, number: Size }
+data PrintedPart { edge: Int, part: Part }
 
-fn were_printed_apart(ours: Set<Part>, theirs: Set<Part>) -> Bool {
-  ours.any(one => theirs.any(other => one.edge == other.edge and one.number != other.number))
+fn were_printed_apart(ours: Set<PrintedPart>, theirs: Set<PrintedPart>) -> Bool {
+  ours.any(one => theirs.any(other => one.edge == other.edge and one.part != other.part))
 }
 
 // Joins each patch's runs if they're near each other. Those that a wide gusset has parted stay
 // apart, now and at later refits, or the patch would be stretched to twice its size.
 fn join_runs(runs: [Run], pins: [List<Pin>], edit grower: Grower) -> List<Arrival> {
   // Runs that share a corner are always joined, since its one mark has to suit both.
-  var sets = graph.UnionFind.new(), first_runs = Map<(Int, Int), Size>()
+  var sets = graph.UnionFind.new(), first_runs = Map<(Int, PatchId), Size>()
   for at, run in runs {
     for pin in run.pins {
-      _ = sets.union(at, first_runs.get_or_insert((pin.spot, pin.sample.original), at))
+      _ = sets.union(at, first_runs.get_or_insert((pin.spot, pin.sample.patch), at))
     }
   }
 
   // The parts that are in each set of runs.
-  var parts = List.filled(runs.size, Set<Part>())
+  var parts = List.filled(runs.size, Set<PrintedPart>())
   for edge, along in pins {
     for pin in along {
-      at = first_runs.get((pin.spot, pin.sample.original)) else continue
-      _ = parts[sets.find(at)].add(Part { edge, number: pin.sample.mark.patch })
+      at = first_runs.get((pin.spot, pin.sample.patch)) else continue
+      _ = parts[sets.find(at)].add(PrintedPart { edge, part: pin.sample.mark.part })
     }
   }
 
   for at, run in runs {
     starts = run.pins.map(pin => Reached { spot: pin.spot, distance: 0.0 })
     for near in run.spread(starts, least_spacing, edit grower) {
-      other = first_runs.get((near.spot, run.pins[0].sample.original)) else continue
+      other = first_runs.get((near.spot, run.pins[0].sample.patch)) else continue
       (ours, theirs) = (sets.find(at), sets.find(other))
       if other < at and ours != theirs and not were_printed_apart(parts[ours], parts[theirs]) {
         _ = sets.union(at, other)

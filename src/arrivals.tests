@@ -6,18 +6,18 @@ import ./rim { Sample }
 import ./samples { rectangle }
 
 // Pins some edges end to end on a rim, and returns how many pins each arrival has. Each character
-// is a pin, with its patch's number, and patch 2 is a part of patch 1. A dot is in the channel
-// beside patch 2.
+// is a pin, with its part's number, and parts 1 and 2 are of one patch. A dot is in the channel
+// beside part 2.
 fn arrivals_from(edges: Str) -> List<Int> {
   puppet = reader.read_pattern(rectangle("a", 64, 10, 40))
   sewn = Cloth(puppet, 10_000)
   var pins = List<List<Pin>>(), sizes = Map<Int, F64>(), start = 0
   for edge in edges.words() {
     pins.push(List.filled_by(edge.size, at => {
-      patch = edge[at].to_digit(10) else 2
-      mark = Mark { patch, lead: if edge[at] == '.' { 1 } else { 3 }, margin: 2 }
-      original = if patch == 2 { 1 } else { patch }
-      sample = Sample { mark, original, distance: 0.5, slope: -1.0, patch_size: 40.0 }
+      part = edge[at].to_digit(10) else 2
+      mark = Mark { part, lead: if edge[at] == '.' { 1 } else { 3 }, margin: 2 }
+      patch = PatchId { number: if part == 2 { 1 } else { part } }
+      sample = Sample { mark, patch, distance: 0.5, slope: -1.0, patch_size: 40.0 }
       sizes[start + at] = 40.0
       Pin { spot: start + at, sample }
     }))

@@ -3,6 +3,7 @@
 import ./arrivals { Arrival }
 import ./growth { Ground, Grower, Reached }
 import ./marks { Mark, Race, max_lead, to_distance, to_patches }
+import ./register { Part }
 import ./rim { Sample }
 
 // A lead falls fastest when two patches grow straight at each other.
@@ -22,18 +23,18 @@ pub fn hold_arrivals(edit spot_marks: [Mark], arrived: [Arrival], edit grower: G
 
     for near in arrival.spread(starts, to_patches(2 * max_lead) / steepest_fall, edit grower) {
       races.get_or_insert(near.spot, Race.new())
-        .enter(arrival.patch, to_distance(steepest_fall * near.distance))
+        .enter(arrival.part, to_distance(steepest_fall * near.distance))
     }
   }
 
   for spot, race in races {
-    patch = race.winner else panic("a patch entered the race")
+    part = race.winner else panic("a part entered the race")
     held = min(max_lead - race.first, (race.second - race.first) / 2)
     edit mark = spot_marks[spot]
-    if mark.patch == patch {
+    if mark.part == part {
       mark.lead = max(mark.lead, held)
     } else if held > 0 {
-      mark = Mark { ..mark, patch, lead: held }
+      mark = Mark { ..mark, part, lead: held }
     } else {
       mark.lead = min(mark.lead, -held)
     }
@@ -43,33 +44,33 @@ pub fn hold_arrivals(edit spot_marks: [Mark], arrived: [Arrival], edit grower: G
 // Where a patch has grown over a pin that's in a channel, this trims it back by less and less on
 // the way in. Otherwise the channel would be left as a thin cut along the seam.
 pub fn ease_channels(edit spot_marks: [Mark], pinned: Map<Int, Sample>, edit grower: Grower) {
-  var overruns = Map<Size, List<Reached>>()
+  var overruns = Map<Part, List<Reached>>()
   for spot, sample in pinned {
-    patch = spot_marks[spot].owner() else continue
+    part = spot_marks[spot].owner() else continue
     if sample.mark.owner() is not none { continue }
-    excess = to_patches(spot_marks[spot].level(patch) - sample.mark.level(patch))
-    overruns.get_or_insert(patch, []).push(Reached { spot, distance: -excess })
+    excess = to_patches(spot_marks[spot].level(part) - sample.mark.level(part))
+    overruns.get_or_insert(part, []).push(Reached { spot, distance: -excess })
   }
 
-  for patch, starts in overruns {
+  for part, starts in overruns {
     for near in grower.grow_from(starts, 0.0) {
       edit mark = spot_marks[near.spot]
-      if mark.patch == patch { mark.lead = max(mark.lead - to_distance(-near.distance), 0) }
+      if mark.part == part { mark.lead = max(mark.lead - to_distance(-near.distance), 0) }
     }
   }
 }
 
-// The spots of a patch that are joined to any of these, and haven't been seen yet.
+// The spots of a part that are joined to any of these, and haven't been seen yet.
 fn flood(
   spot_marks: [Mark],
-  patch: Size,
+  part: Part,
   take waiting: List<Int>,
   ground: Ground,
   edit seen: Set<Int>,
 ) -> List<Int> {
   var found = List<Int>()
   while waiting.pop() is some(spot) {
-    if spot_marks[spot].owner() == patch and seen.add(spot) {
+    if spot_marks[spot].owner() == part and seen.add(spot) {
       found.push(spot)
       waiting.append(ground.spots_around(spot))
     }
@@ -80,30 +81,28 @@ fn flood(
 
 // Only what's joined to a seam keeps an arriving patch's id. If its center has been cut off, that
 // becomes a new patch, and any other loose bit becomes channel.
-pub fn sweep_loose_parts(
+pub fn sweep_loose_bits(
   edit spot_marks: [Mark],
   arrived: [Arrival],
   pinned: Map<Int, Sample>,
   ground: Ground,
-  add_patch: fn() -> Size,
+  add_patch: fn() -> Part,
 ) {
   var seen = Set<Int>()
-  for Arrival { patch, pins, sources, .. } in arrived {
-    _ = flood(spot_marks, patch, pins.map(pin => pin.spot), ground, edit seen)
+  for Arrival { part, pins, sources, .. } in arrived {
+    _ = flood(spot_marks, part, pins.map(pin => pin.spot), ground, edit seen)
     for source in sources {
-      body = flood(spot_marks, patch, [source.spot], ground, edit seen)
+      body = flood(spot_marks, part, [source.spot], ground, edit seen)
       if body.is_empty() { continue }
       added = add_patch()
       for spot in body.flat_map(each => ground.spots_around(each)) {
-        if spot_marks[spot].patch == patch and not pinned.has(spot) {
-          spot_marks[spot].patch = added
-        }
+        if spot_marks[spot].part == part and not pinned.has(spot) { spot_marks[spot].part = added }
       }
     }
   }
 
-  patches = Set.of(arrived.map(arrival => arrival.patch))
+  parts = Set.of(arrived.map(arrival => arrival.part))
   for spot, edit mark in spot_marks {
-    if mark.owner() is some(patch) and patches.has(patch) and not seen.has(spot) { mark.lead = 0 }
+    if mark.owner() is some(part) and parts.has(part) and not seen.has(spot) { mark.lead = 0 }
   }
 }

@@ -2,6 +2,7 @@ import random
 import vectors { vec2 }
 import ./marks { Mark }
 import ./reader
+import ./register { PatchId }
 import ./samples { rectangle, slit }
 import ./sketches { Site, random_sketch }
 
@@ -122,10 +123,10 @@ test "whatever a panel's areas, no side of its mesh spans more than a part of a 
 test "a seam to a kept panel is pinned at each vertex that the panel had, and blended between" {
   printed = reader.read_pattern(rectangle("a", 20, 40, 900)).panels[0]
   places = [(0, 0), (20, 0), (20, 40), (0, 40), (0, 7)].map(((x, y)) => vec2(F64(x), F64(y)))
-  mark = Mark { patch: 0, lead: 0, margin: 1 }
+  mark = Mark { part: 0, lead: 0, margin: 1 }
   samples = places.map(place => Sample {
     mark,
-    original: 0,
+    patch: PatchId { number: 0 },
     distance: place.y - place.x,
     slope: 0.0,
     patch_size: 900.0,

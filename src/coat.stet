@@ -4,11 +4,12 @@ import splitmix
 import ./arrivals { Arrival }
 import ./blending
 import ./cloth { Cloth, Piece }
-import ./color { Color, random_color }
+import ./color { random_color }
 import ./growth { Ground, Grower, Reached }
 import ./marks { Mark, Race, to_distance }
 import ./mesh { next_side, previous_side }
 import ./panel { Pale, Panel }
+import ./register { Part, Register }
 import ./rim { Sample }
 
 // No center is put nearer than this to another, and no spot is farther from one. At this spacing, a
@@ -26,82 +27,51 @@ const channel_width = 0.09
 const waviness = 0.3
 const raggedness = 0.22
 
-// There's a mark for each spot of the cloth, and a color for each patch. `code` tells this coat
-// from others, since panels only match if they're from the same one.
+// There's a mark for each spot of the cloth. `code` tells this coat from others, since panels only
+// match if they're from the same one.
 pub data Coat {
   marks: List<Mark>,
-  colors: List<Color>,
+  register: Register,
   code: Text,
   // For each piece, a sample at each vertex of its rim.
   rims: List<List<Sample>> = [],
-  // The parts of a divided patch have their own numbers, so that a channel can run between them.
-  // This leads from each later part to the patch whose id it bears.
-  originals: Map<Int, Int> = Map(),
 }
 
-pub fn Coat.original_of(self, patch: Int) -> Int { @originals.get(patch) else patch }
-
-// The numbers and colors that have been given out, for a refit to carry on from.
-pub data Register { colors: List<Color> = [], originals: Map<Int, Int> = Map() }
-
-pub fn Coat.register(self) -> Register { Register { colors: @colors, originals: @originals } }
-
-fn Register.add_patch(edit self, color: Color) -> Size {
-  @colors.push(color)
-  @colors.size - 1
-}
-
-fn Register.original_of(self, patch: Int) -> Int { @originals.get(patch) else patch }
-
-fn Register.add_part_of(edit self, patch: Size) -> Size {
-  @originals[@colors.size] = @original_of(patch)
-  @add_patch(@colors[patch])
-}
-
-spec fn shows_on(piece: Piece, patch: Size, spot_marks: [Mark]) -> Bool {
-  any spot in piece.spots { spot_marks.get(spot) is some(mark) and mark.owner() == patch }
+spec fn shows_on(piece: Piece, part: Part, spot_marks: [Mark]) -> Bool {
+  any spot in piece.spots { spot_marks.get(spot) is some(mark) and mark.owner() == part }
 }
 
 // A patch has one color, or it would break at a seam. So it's only as pale as the darkest of the
 // panels that it shows on.
-fn patch_pales(panels: [Panel], pieces: [Piece], spot_marks: [Mark]) -> Map<Size, Pale> {
+fn patch_pales(panels: [Panel], pieces: [Piece], spot_marks: [Mark]) -> Map<Part, Pale> {
   require panels.size == pieces.size
 
   // No patch is paler than a panel that it shows on asks for.
   claim every index, piece in pieces {
-    every patch: Size {
-      if shows_on(piece, patch, spot_marks) {
-        result.has(patch) and result[patch] <= panels[index].pale
+    every part: Part {
+      if shows_on(piece, part, spot_marks) {
+        result.has(part) and result[part] <= panels[index].pale
       }
     }
   }
 
   // One of those panels does ask for its pale.
-  claim every patch, pale in result {
+  claim every part, pale in result {
     any index, piece in pieces {
-      shows_on(piece, patch, spot_marks) and panels[index].pale == pale
+      shows_on(piece, part, spot_marks) and panels[index].pale == pale
     }
   }
 
-  var pales = Map<Size, Pale>()
+  var pales = Map<Part, Pale>()
   for index, piece in pieces {
     pale = panels[index].pale
     for spot in piece.spots {
-      patch = spot_marks[spot].owner() else continue
-      pales[patch] = min(pales.get(patch) else pale, pale)
+      part = spot_marks[spot].owner() else continue
+      pales[part] = min(pales.get(part) else pale, pale)
     }
   }
 
   pales
-}
-
-// The patches before `first_new` are printed already, so they and their parts keep their colors.
-fn Register.pale_new_patches(edit self, first_new: Size, pales: Map<Size, Pale>) {
-  for patch in first_new..@colors.size {
-    if pales.get(patch) is some(pale) and not @originals.has(patch) {
-      @colors[patch] = @colors[patch].paled(pale)
-    }
-  }
 }
 
 fn code_for(spot_marks: [Mark]) -> Text {
@@ -142,18 +112,18 @@ fn pinned_samples(sewn: Cloth, arrived: [Arrival]) -> Map<Int, Sample> {
     for pin in along { samples[pin.spot] = pin.sample }
   }
 
-  for Arrival { patch, pins, .. } in arrived {
+  for Arrival { part, pins, .. } in arrived {
     for pin in pins {
-      samples[pin.spot] = Sample { ..pin.sample, mark: Mark { ..pin.sample.mark, patch } }
+      samples[pin.spot] = Sample { ..pin.sample, mark: Mark { ..pin.sample.mark, part } }
     }
   }
 
   samples
 }
 
-fn enter_races(edit races: [Race], patch: Size, grown: [Reached]) {
+fn enter_races(edit races: [Race], part: Part, grown: [Reached]) {
   for reached in grown {
-    races[reached.spot].enter(patch, to_distance(reached.distance))
+    races[reached.spot].enter(part, to_distance(reached.distance))
   }
 }
 
@@ -175,7 +145,7 @@ fn run_races(
 
   var races = List.filled(sewn.spot_count, Race.new())
   for arrival in arrived {
-    enter_races(edit races, arrival.patch, arrival.grow(edit grower, crowded_reach))
+    enter_races(edit races, arrival.part, arrival.grow(edit grower, crowded_reach))
   }
 
   crowded = arrivals.crowded_spots(sewn.pins, edit grower)
@@ -188,11 +158,11 @@ fn run_races(
   for (spacing, centers) in rounds {
     for center in centers {
       if races[center].first <= spacing { continue }
-      patch = register.add_patch(random_color(edit rng))
+      part = register.add_patch(random_color(edit rng))
       delay = min(crowded.get(center) else 0.0, marks.to_patches(spacing - center_spacing))
       reach = if near_crowded.has(center) { crowded_reach } else { usual_reach }
       grown = grower.grow_from([Reached { spot: center, distance: delay }], reach)
-      enter_races(edit races, patch, grown)
+      enter_races(edit races, part, grown)
     }
   }
 
@@ -204,9 +174,9 @@ pub fn Coat.new(
   panels: [Panel],
   sewn: Cloth,
   seed: Int,
-  take register: Register = Register {},
+  take register: Register = Register(),
 ) -> Coat uses nothing {
-  first_new = register.colors.size
+  first_new = register.part_count()
   var rng = random.new(i128(seed) + (i128(first_new) << 64))
   var ground = Ground(panels, sewn)
   ground.stretch(ground.noise(16, edit rng).map(bump => 1.0 + waviness * bump))
@@ -214,9 +184,11 @@ pub fn Coat.new(
 
   var grower = Grower(ground)
   rim_sizes = sizes_on_rims(panels, sewn)
-  var arrived = arrivals.find(sewn.pins, rim_sizes, edit grower), numbers = Set<Size>()
+  var arrived = arrivals.find(sewn.pins, rim_sizes, edit grower), numbers = Set<Part>()
   for edit arrival in arrived {
-    if not numbers.add(arrival.patch) { arrival.patch = register.add_part_of(arrival.patch) }
+    if not numbers.add(arrival.part) {
+      arrival.part = register.add_part(register.patch_of(arrival.part))
+    }
   }
 
   races = run_races(sewn, arrived, edit grower, edit register, edit rng)
@@ -228,7 +200,7 @@ pub fn Coat.new(
   blending.ease_channels(edit spot_marks, pinned, edit grower)
   blending.hold_arrivals(edit spot_marks, arrived, edit grower)
   for spot, sample in pinned { spot_marks[spot] = sample.mark }
-  blending.sweep_loose_parts(edit spot_marks, arrived, pinned, ground, () => {
+  blending.sweep_loose_bits(edit spot_marks, arrived, pinned, ground, () => {
     register.add_patch(random_color(edit rng))
   })
 
@@ -237,11 +209,10 @@ pub fn Coat.new(
     slope = slope_inside(piece, side, races)
     if pinned.get(spot) is some(sample) { return Sample { ..sample, slope } }
     distance = marks.to_patches(races[spot].first)
-    original = register.original_of(spot_marks[spot].patch)
-    Sample { mark: spot_marks[spot], original, distance, slope, patch_size: rim_sizes[spot] }
+    patch = register.patch_of(spot_marks[spot].part)
+    Sample { mark: spot_marks[spot], patch, distance, slope, patch_size: rim_sizes[spot] }
   }))
 
   register.pale_new_patches(first_new, patch_pales(panels, sewn.pieces, spot_marks))
-  Register { colors, originals } = take register
-  Coat { marks: spot_marks, colors, code: code_for(spot_marks), rims, originals }
+  Coat { marks: spot_marks, register, code: code_for(spot_marks), rims }
 }

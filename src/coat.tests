@@ -12,7 +12,7 @@ fn areas_won(text: Str, seed: Int, is_counted: fn(Int, Place) -> Bool) -> Map<In
       [a, b, c] = piece.mesh.starts[first..first + 3].map(vertex => piece.mesh.places[vertex])
         else panic("three corners")
       if not is_counted(panel, a) { continue }
-      winner = grown.marks[piece.spots[piece.mesh.starts[first]]].patch
+      winner = grown.marks[piece.spots[piece.mesh.starts[first]]].part
       areas.get_or_insert(winner, 0.0) += (b - a).cross(c - a) / 2.0
     }
   }

@@ -1,11 +1,12 @@
 // The pictures of one pattern, which is either the first that was printed or a refit of another.
 import splitmix
 import ./cloth { Cloth }
-import ./coat { Coat, Register }
+import ./coat { Coat }
 import ./panel { Panel }
 import ./pattern { Pattern }
 import ./picture { Picture }
 import ./plan { Plan }
+import ./register { Register }
 import ./rim { Rim }
 
 pub data Sheet { picture: Picture, rim: Rim }
@@ -41,7 +42,7 @@ pub fn Fitting.new(puppet: Pattern, seed: Int, max_vertices: Int) -> Fitting use
   Fitting {
     plan: Plan(puppet),
     sheets,
-    register: grown.register(),
+    register: grown.register,
     coat_code: grown.code,
     own_code: grown.code,
     seed,
@@ -126,5 +127,5 @@ pub fn Fitting.refit(self, puppet: Pattern, max_vertices: Int) -> Fitting uses n
     if plan.statuses[index] is :kept { sheets[panel.name] = @sheets[panel.name] }
   }
 
-  Fitting { plan, sheets, register: grown.register(), coat_code: @coat_code, own_code, seed: @seed }
+  Fitting { plan, sheets, register: grown.register, coat_code: @coat_code, own_code, seed: @seed }
 }

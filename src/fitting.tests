@@ -119,10 +119,8 @@ fn expect_true_refits(sketches: [Sketch], seed: Int) {
         expect next.svg("p{at}") == fitted.svg("p{at}")
         kept_ids.extend(colors_in(next.svg("p{at}")).keys())
       } else {
-        shapes[at] = Tracer(sewn.pieces[drawn], grown)
-          .shapes()
-          .map(shape => Shape { patch: grown.original_of(shape.patch), loops: shape.loops })
-        ids = shapes[at].map(shape => "patch-{shape.patch + 1}")
+        shapes[at] = Tracer(sewn.pieces[drawn], grown).shapes()
+        ids = shapes[at].map(shape => "patch-{shape.patch.number + 1}")
         expect Set.of(colors_in(next.svg("p{at}")).keys()) == Set.of(ids)
         drawn += 1
       }

@@ -68,7 +68,8 @@ fn describe_join(puppet: Pattern, seam: Seam) -> Text {
 fn count_patches(count: Int) -> Text { count.with_noun("patch", "patches") }
 
 fn describe_first(fitted: Fitting) -> List<Text> {
-  var lines: List<Text> = ["coat {fitted.coat_code}: {count_patches(fitted.register.colors.size)}"]
+  total = count_patches(fitted.register.part_count())  // In a first coat, each has just one part.
+  var lines: List<Text> = ["coat {fitted.coat_code}: {total}"]
   for panel in fitted.plan.puppet.panels {
     patches = count_patches(fitted.sheets[panel.name].picture.patch_count)
     lines.push("{panel.name}.svg: {patches}{panel.pale_note()}")

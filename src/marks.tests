@@ -2,7 +2,7 @@ type Near = Int where 0 <= it <= one_patch
 
 fn race_of(distances: [Near]) -> Race {
   var race = Race.new()
-  for patch, distance in distances { race.enter(patch, distance) }
+  for part, distance in distances { race.enter(part, distance) }
   race
 }
 
@@ -21,15 +21,15 @@ test "a spot is channel where two patches nearly tie, and sooner where three do"
   expect race_of([500_000]).mark(80_000)?.owner() == 0
 }
 
-test "a mix of two marks has the blend of their levels, for either's patch" (
+test "a mix of two marks has the blend of their levels, for either's part" (
   one: Mark,
   other: Mark,
 ) {
-  (from, to) = (Mark { ..one, patch: 0 }, Mark { ..other, patch: each(0, 1) })
+  (from, to) = (Mark { ..one, part: 0 }, Mark { ..other, part: each(0, 1) })
   for tenths in 0..=10 {
-    for patch in [from.patch, to.patch] {
-      blended = (10 - tenths) * from.level(patch) + tenths * to.level(patch)
-      expect (10 * from.mix(to, F64(tenths) / 10.0).level(patch) - blended).abs() <= 10
+    for part in [from.part, to.part] {
+      blended = (10 - tenths) * from.level(part) + tenths * to.level(part)
+      expect (10 * from.mix(to, F64(tenths) / 10.0).level(part) - blended).abs() <= 10
     }
   }
 }

@@ -8,6 +8,7 @@ import ./guides { Band }
 import ./notches { notches_on }
 import ./outline { Place, to_mm }
 import ./pattern { Pattern }
+import ./register { Register }
 import ./tracing { Shape, Stretch, Tracer }
 
 // The blank space around a panel, in millimeters.
@@ -29,7 +30,7 @@ fn polygon(places: [Place]) -> Text { "M{places.map(pair).join(" ")}Z" }
 
 fn draw_shape(shape: Shape, color: Color) -> Html {
   path = shape.loops.map(polygon).join("")
-  "<path id=\"patch-{shape.patch + 1}\" fill=\"{color.hex()}\" d=\"{path}\"/>\n"
+  "<path id=\"patch-{shape.patch.number + 1}\" fill=\"{color.hex()}\" d=\"{path}\"/>\n"
 }
 
 fn arc_to(end: Place, radius: F64) -> Text {
@@ -59,10 +60,11 @@ fn strip(stretch: Stretch, allowance: F64) -> Text {
 
 // Carries the coat on past the outline, so that stitches which stray show no bare fabric. A dark
 // line around it shows where to cut.
-fn draw_allowance(outline_path: Str, allowance: F64, tracer: Tracer, colors: [Color]) -> Html {
-  strips = tracer.stretches().map((patch, stretches) => {
+fn draw_allowance(outline_path: Str, allowance: F64, tracer: Tracer, register: Register) -> Html {
+  strips = tracer.stretches().map((part, stretches) => {
     path = stretches.map(stretch => strip(stretch, allowance)).join("")
-    element: Html = "<path fill=\"{colors[patch].hex()}\" d=\"{path}\"/>\n"
+    fill = register.color_of(register.patch_of(part))
+    element: Html = "<path fill=\"{fill.hex()}\" d=\"{path}\"/>\n"
     element
   })
 
@@ -139,20 +141,12 @@ pub fn draw(puppet: Pattern, panel_index: Int, piece: Piece, grown: Coat) -> Pic
   // dart. It's filled with the channels' color, so all that no patch covers is channel.
   outline_path = polygon(corners)
   tracer = Tracer(piece, grown)
-  patches = tracer.shapes()
-    .group_by(shape => grown.original_of(shape.patch))
-    .map((patch, parts) => {
-      draw_shape(
-        Shape { patch, loops: parts.flat_map(each => copy each.loops) },
-        grown.colors[patch],
-      )
-    })
-
+  patches = tracer.shapes().map(shape => draw_shape(shape, grown.register.color_of(shape.patch)))
   dashes = guides.dashes(panel.corners(), puppet.allowance)
   picture: Html = """
     <svg xmlns="http://www.w3.org/2000/svg" width="{width}mm" height="{height}mm" viewBox="{number(left)} {number(top)} {width} {height}">
     <title>{panel.name}</title>
-    {draw_allowance(outline_path, allowance, tracer, grown.colors)}
+    {draw_allowance(outline_path, allowance, tracer, grown.register)}
     {draw_notches(puppet, panel_index)}
     {draw_guides(dashes)}<path id="panel" fill="{channel_color.hex()}" d="{outline_path}"/>
     <g fill-rule="evenodd">

@@ -15,7 +15,7 @@ const dark = "#202020"
 const guide = Dot { id: "guides", color: dark }
 
 // What a panel's picture should show. Its corners run clockwise.
-data Model { corners: List<Place>, allowance: F64, shapes: List<Shape>, colors: List<Color> }
+data Model { corners: List<Place>, allowance: F64, shapes: List<Shape>, register: Register }
 
 fn inward(along: Place) -> Place { vec2(-along.y, along.x).normalize_or_zero() }
 
@@ -70,7 +70,7 @@ fn Model.dots_for(self, place: Place) -> List<Dot> {
   if @is_inside(place) {
     return match patches_at(@shapes, place) {
       [] => [Dot { id: "panel", color: cream }]
-      [patch] => [Dot { id: "patch-{patch + 1}", color: @colors[patch].hex() }]
+      [patch] => [Dot { id: "patch-{patch.number + 1}", color: @register.color_of(patch).hex() }]
       else => []
     }
   }
@@ -79,7 +79,7 @@ fn Model.dots_for(self, place: Place) -> List<Dot> {
   if past_allowance > 0.5 { return [blank] }
   if past_allowance > 0.0 { return [Dot { id: "", color: dark }] }
   patches = @sources(place).flat_map(source => patches_at(@shapes, source))
-  var dots = patches.map(patch => Dot { id: "", color: @colors[patch].hex() })
+  var dots = patches.map(patch => Dot { id: "", color: @register.color_of(patch).hex() })
   if patches.is_empty() { dots.push(Dot { id: "", color: cream }) }
   if @is_on_guide(place) { dots.push(guide) }
   dots
@@ -180,7 +180,7 @@ fn expect_true_pictures(text: Str, seed: Int, outlines: [List<Place>], allowance
   shapes = specimen.shapes()
   for index, corners in outlines {
     print = specimen.print(index)
-    model = Model { corners, allowance, shapes: shapes[index], colors: specimen.grown.colors }
+    model = Model { corners, allowance, shapes: shapes[index], register: specimen.grown.register }
     expect_to_show(print, model)
     for is_outer in [false, true] { expect_dashes(print, model, is_outer) }
   }
@@ -276,11 +276,15 @@ test "a patch with a hole doesn't cover what's in the hole" {
   spot_marks = piece.mesh.places.map(place => {
     from_ring = (place - vec2(10.0, 10.0)).length() - 6.0
     lead = (1000.0 * from_ring.abs()).to_int() else panic("a number")
-    marks.Mark { patch: if from_ring < 0.0 { 0 } else { 1 }, lead, margin: 1500 }
+    marks.Mark { part: if from_ring < 0.0 { 0 } else { 1 }, lead, margin: 1500 }
   })
 
-  colors: List<Color> = [Color { red: 1, green: 1, blue: 1 }, Color { red: 2, green: 2, blue: 2 }]
-  print = paint(draw(puppet, 0, piece, Coat { marks: spot_marks, colors, code: "" }).svg)
+  var grays = Register()
+  for gray in [u8(1), 2] {
+    _ = grays.add_patch(Color { red: gray, green: gray, blue: gray })
+  }
+
+  print = paint(draw(puppet, 0, piece, Coat { marks: spot_marks, register: grays, code: "" }).svg)
   expect [10.0, 16.0, 19.5].map(x => print.dot_at(vec2(x, 10.0)).color)
     == ["#010101", cream, "#020202"]
 }

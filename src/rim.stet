@@ -2,14 +2,15 @@
 import ./marks { Mark }
 import ./outline { Place }
 import ./panel { Edge, Panel }
+import ./register { PatchId }
 import ./sewing_line { SewingLine, rounding }
 
 // The coat at one place on a rim.
 pub data Sample {
   mark: Mark,
-  // The patch whose id the mark's patch bears. They differ for a later part of a divided one.
-  original: Int,
-  // How many patches the mark's patch had grown to get there.
+  // The patch that the mark's part belongs to.
+  patch: PatchId,
+  // How many patches that part had grown to get there.
   distance: F64,
   // How fast that rises on the way into the panel. It's positive if the patch came over a seam.
   slope: F64,
@@ -21,7 +22,7 @@ fn Sample.mix(self, other: Sample, share: F64) -> Sample {
   mark = @mark.mix(other.mark, share)
   Sample {
     mark,
-    original: if mark.patch == @mark.patch { @original } else { other.original },
+    patch: if mark.part == @mark.part { @patch } else { other.patch },
     distance: @distance + share * (other.distance - @distance),
     slope: @slope + share * (other.slope - @slope),
     patch_size: @patch_size + share * (other.patch_size - @patch_size),
@@ -30,7 +31,7 @@ fn Sample.mix(self, other: Sample, share: F64) -> Sample {
 
 // How far along the way to the next sample one part of a divided patch gives way to another.
 fn Sample.parting(self, next: Sample) -> F64? {
-  if @original != next.original or @mark.patch == next.mark.patch or @mark.lead == 0 { return none }
+  if @patch != next.patch or @mark.part == next.mark.part or @mark.lead == 0 { return none }
   F64(@mark.lead) / F64(@mark.lead + next.mark.lead)
 }
 

@@ -5,6 +5,7 @@ import ./outline { Place }
 import ./painter { winding_number }
 import ./pattern { Pattern }
 import ./reader
+import ./register { PatchId }
 import ./tracing { Shape, Tracer }
 
 pub data Specimen { puppet: Pattern, sewn: Cloth, grown: Coat }
@@ -22,7 +23,7 @@ pub fn Specimen.shapes(self) -> List<List<Shape>> {
 }
 
 // This goes by the shapes' borders, and uses nothing of the mesh.
-pub fn patches_at(shapes: [Shape], place: Place) -> List<Int> {
+pub fn patches_at(shapes: [Shape], place: Place) -> List<PatchId> {
   shapes.filter_map(shape => {
     turns = shape.loops.sum(corners => winding_number(corners, place))
     if turns % 2 != 0 { shape.patch } else { none }

@@ -12,7 +12,7 @@ const hair = 1e-9
 test "the same patch is on both sides of an eased seam, all the way along" {
   text = "{rectangle("a", 60, 200, 60)}{rectangle("b", 30, 210, 35)}seam s a.right b.left ease 10"
   [a, b] = Specimen(text, each(0..6)).shapes() else panic("two panels")
-  var seen = Set<List<Int>>()
+  var seen = Set<List<PatchId>>()
   for step in 0..400 {
     along = (F64(step) + 0.37) / 400.0
     here = patches_at(a, vec2(60.0 - hair, 200.0 * along))
@@ -52,17 +52,18 @@ test "each vertex is inside just the patch that owns it" (seed: Int, has_plain_r
   var rng = random.new(seed)
   spot_marks = List.filled_by(piece.spots.size, vertex => {
     if has_plain_rim and vertex < piece.mesh.rim_sides.size {
-      return Mark { patch: 0, lead: 9, margin: 1 }
+      return Mark { part: 0, lead: 9, margin: 1 }
     }
 
-    Mark { patch: rng.below(2), lead: 2 * rng.below(5), margin: 1 }
+    Mark { part: rng.below(2), lead: 2 * rng.below(5), margin: 1 }
   })
 
-  shapes = Tracer { mesh: piece.mesh, marks: spot_marks }.shapes()
+  undivided = Register()
+  shapes = Tracer { mesh: piece.mesh, marks: spot_marks, register: undivided }.shapes()
   for vertex, place in piece.mesh.places {
     inside = place.mix(vec2(9.1, 9.3), hair)
-    expected: List<Int> = if spot_marks[vertex].owner() is some(patch) { [patch] } else { [] }
-    expect patches_at(shapes, inside) == expected
+    owners: List<Part> = if spot_marks[vertex].owner() is some(part) { [part] } else { [] }
+    expect patches_at(shapes, inside) == owners.map(number => PatchId { number })
   }
 }
 
@@ -72,9 +73,9 @@ test "the rim's stretches have the patch that's just inside them" {
   (shapes, stretches) = (tracer.shapes(), tracer.stretches())
   for step in 0..200 {
     x = (F64(step) + 0.37) / 2.0
-    along_top = stretches.filter_map((patch, parts) => {
-      is_here = parts.any(part => part.outward == vec2(0.0, -1.0) and part.from.x < x < part.to.x)
-      if is_here { patch } else { none }
+    along_top = stretches.filter_map((part, covered) => {
+      is_here = covered.any(each => each.outward == vec2(0.0, -1.0) and each.from.x < x < each.to.x)
+      if is_here { specimen.grown.register.patch_of(part) } else { none }
     })
 
     expect along_top == patches_at(shapes, vec2(x, hair))
@@ -140,7 +141,7 @@ test "in any puppet, each seam has the same patches on both sides" (seed: Int) {
   }
 }
 
-fn patches_on(shapes: [Shape]) -> Set<Int> { Set.of(shapes.map(shape => shape.patch)) }
+fn patches_on(shapes: [Shape]) -> Set<PatchId> { Set.of(shapes.map(shape => shape.patch)) }
 
 test "no patch jumps a slit, or the gap between two panels that aren't sewn" (seed: Int) {
   // The second panel lies right on top of the first.
@@ -149,7 +150,7 @@ test "no patch jumps a slit, or the gap between two panels that aren't sewn" (se
   expect not patches_on(first).has_any(patches_on(second))
 
   // From the slit's upper third, the way around its tip is more than two patches long.
-  var left = Set<Int>(), right = Set<Int>()
+  var left = Set<PatchId>(), right = Set<PatchId>()
   for y in 0..30 {
     left.extend(patches_at(first, vec2(49.8, F64(y) + 0.5)))
     right.extend(patches_at(first, vec2(50.2, F64(y) + 0.5)))
