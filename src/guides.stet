@@ -17,25 +17,26 @@ pub fn Band.corners(self) -> [Place; 4] {
   [@to, @from, @from + @outward.scale(@from_width), @to + @outward.scale(@to_width)]
 }
 
-// One straight side of the outline. `across` and `down` lead to its end, and are in micrometers.
-type Side { start: Point, across: Int, down: Int, micrometers: F64 }
+// The line from one corner to the next. `across` and `down` lead to its end, in micrometers.
+type Segment { start: Point, across: Int, down: Int, micrometers: F64 }
 
-fn Side.new(start: Point, end: Point) -> Side {
+fn Segment.new(start: Point, end: Point) -> Segment {
   (across, down) = (end.x - start.x, end.y - start.y)
-  Side { start, across, down, micrometers: F64(across * across + down * down).sqrt() }
+  Segment { start, across, down, micrometers: F64(across * across + down * down).sqrt() }
 }
 
-fn Side.length(self) -> F64 { @micrometers / F64(outline.micrometers_per_mm) }
+fn Segment.length(self) -> F64 { @micrometers / F64(outline.micrometers_per_mm) }
 
-// A point's place in millimeters, with x along the side and y straight out from it. Only the last
-// step rounds, so a right angle and a gap of just two allowances stay exact on a slanted side.
-fn Side.locate(self, point: Point) -> Place {
+// A point's place in millimeters, with x along the segment and y straight out from it. Only the
+// last step rounds, so a right angle and a gap of just two allowances stay exact on a slanted
+// segment.
+fn Segment.locate(self, point: Point) -> Place {
   (x, y) = (point.x - @start.x, point.y - @start.y)
   scale = @micrometers * F64(outline.micrometers_per_mm)
   vec2(F64(x * @across + y * @down) / scale, F64(x * @down - y * @across) / scale)
 }
 
-// Another side of the outline, located from the side that it faces.
+// Another segment of the outline, located from the segment that it faces.
 type Wall { from: Place, to: Place }
 
 fn Wall.gap_at(self, x: F64) -> F64 {
@@ -48,23 +49,23 @@ fn Wall.crossing(self, gap: F64) -> F64? {
   @from.x + (@to.x - @from.x) * (gap - @from.y) / (@to.y - @from.y)
 }
 
-// Some sides in a row, which lie within `radius` of their first point. Passing over a far chain all
-// at once keeps an outline of many points quick.
+// Some segments in a row, which lie within `radius` of their first point. Passing over a far chain
+// all at once keeps an outline of many points quick.
 type Chain { points: List<Point>, radius: F64 }
 
-const sides_per_chain = 16
+const segments_per_chain = 16
 
 fn chains_of(corners: [Point]) -> List<Chain> {
   closed = corners + [corners[0]]
-  List.filled_by(corners.size.ceil_div(sides_per_chain), at => {
-    points = closed[at * sides_per_chain..].first_items(sides_per_chain + 1)
+  List.filled_by(corners.size.ceil_div(segments_per_chain), at => {
+    points = closed[at * segments_per_chain..].first_items(segments_per_chain + 1)
     Chain { points, radius: to_mm(outline.path_length(points) + 1) }  // The length is rounded.
   })
 }
 
-// The sides by which a line straight outward might enter the panel within `reach`. The outline runs
-// clockwise, so they're among those that run the other way.
-fn Side.walls(self, chains: [Chain], reach: F64) -> List<Wall> {
+// The segments by which a line straight outward might enter the panel within `reach`. The outline
+// runs clockwise, so they're among those that run the other way.
+fn Segment.walls(self, chains: [Chain], reach: F64) -> List<Wall> {
   var walls = List<Wall>()
   for Chain { points, radius } in chains {
     var to = @locate(points[0])
@@ -84,7 +85,7 @@ fn Side.walls(self, chains: [Chain], reach: F64) -> List<Wall> {
   walls
 }
 
-// Cuts a side wherever a wall starts or ends, comes within reach, or starts to narrow the guide.
+// Cuts a segment wherever a wall starts or ends, comes within reach, or starts to narrow the guide.
 fn cuts_for(walls: [Wall], length: F64, reach: F64) -> List<F64> {
   var cuts: List<F64> = [0.0, length]
   for wall in walls {
@@ -116,9 +117,9 @@ fn nearest_walls(walls: [Wall], cuts: [F64], reach: F64) -> List<Wall?> {
 }
 
 fn bands_along(start: Point, end: Point, chains: [Chain], reach: F64) -> List<Band> {
-  side = Side(start, end)
-  walls = side.walls(chains, reach)
-  cuts = cuts_for(walls, side.length(), reach)
+  segment = Segment(start, end)
+  walls = segment.walls(chains, reach)
+  cuts = cuts_for(walls, segment.length(), reach)
   direction = (end.place() - start.place()).normalize_or_zero()
   var bands = List<Band>()
   for at, wall in nearest_walls(walls, cuts, reach) {

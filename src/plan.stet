@@ -91,15 +91,15 @@ fn resew(take statuses: List<Status>, seams: [Seam], meets: [Bool]) -> List<Stat
   statuses
 }
 
-// The fitting that a panel's picture is from.
-fn Plan.first_drawn(self, name: Str) -> Size {
+// The latest fitting that drew a panel, which is the one that its picture is from.
+fn Plan.last_drawn(self, name: Str) -> Size {
   @drawn_in[@puppet.panels.find_where(panel => panel.name == name) else panic("the panel was kept")]
 }
 
 // Two pictures were made to meet when the later one was drawn. Looking back to then keeps small
 // slips at several fittings from adding up.
 fn Plan.still_meets(self, join: Join) -> Bool {
-  drawn = max(@first_drawn(join.first.panel), @first_drawn(join.second.panel))
+  drawn = max(@last_drawn(join.first.panel), @last_drawn(join.second.panel))
   join.meets_as_in(@history[@number()].joins) and join.meets_as_in(@history[drawn].joins)
 }
 
@@ -128,7 +128,7 @@ pub fn Plan.next(self, puppet: Pattern) -> Plan uses nothing {
 
   statuses = resew(compared, puppet.seams, meets)
   drawn_in: List<Size> = List.filled_by(statuses.size, at => {
-    if statuses[at] is :kept { @first_drawn(puppet.panels[at].name) } else { @history.size }
+    if statuses[at] is :kept { @last_drawn(puppet.panels[at].name) } else { @history.size }
   })
 
   unused = @puppet.panels
@@ -140,7 +140,7 @@ pub fn Plan.next(self, puppet: Pattern) -> Plan uses nothing {
 
 // A picture has notches on the edges that were sewn when it was drawn, though some may not show.
 fn Plan.shows_notches(self, edge: SewnEdge) -> Bool {
-  drawn = @history[@first_drawn(edge.panel)]
+  drawn = @history[@last_drawn(edge.panel)]
   for at, seam in drawn.puppet.seams {
     if drawn.joins[at].first == edge { return notches.all_show(drawn.puppet, seam.first) }
     if drawn.joins[at].second == edge { return notches.all_show(drawn.puppet, seam.second) }

@@ -64,7 +64,7 @@ test "small slips don't add up over several fittings" {
   expect statuses_of([trimmed(0.0, 0.0, 20), second, trimmed(0.0, 0.8)]) == "kept kept"
 }
 
-test "a kept edge has the notches of the fitting that first drew it" {
+test "a kept edge has the notches of the fitting that last drew it" {
   (open, seam) = (squares("a b"), "seam s b.left a.right\n")
   altered = squares("a") + rectangle("b", 50, 90, 30) + seam
   expect plan_of([open, open + seam]).edges_to_notch() == ["b.left"]
