@@ -1,8 +1,8 @@
 // Scatters patch centers over the sewn cloth, grows them, and gives each patch its color.
 import random
-import splitmix
 import ./arrivals { Arrival }
 import ./blending
+import ./caption
 import ./cloth { Cloth, Piece }
 import ./color { random_color }
 import ./growth { Ground, Grower, Reached }
@@ -27,14 +27,17 @@ const channel_width = 0.09
 const waviness = 0.3
 const raggedness = 0.22
 
-// There's a mark for each spot of the cloth. `code` tells this coat from others, since panels only
-// match if they're from the same one.
 pub data Coat {
+  // There's one for each spot of the cloth.
   marks: List<Mark>,
   register: Register,
-  code: Text,
   // For each piece, a sample at each vertex of its rim.
   rims: List<List<Sample>> = [],
+}
+
+// Tells this coat from others by its borders. Colors don't count.
+pub fn Coat.code(self) -> Text {
+  caption.code_of(@marks, mark => u64(mark.lead + mark.margin))
 }
 
 spec fn shows_on(piece: Piece, part: Part, spot_marks: [Mark]) -> Bool {
@@ -72,12 +75,6 @@ fn patch_pales(panels: [Panel], pieces: [Piece], spot_marks: [Mark]) -> Map<Part
   }
 
   pales
-}
-
-fn code_for(spot_marks: [Mark]) -> Text {
-  var hash: u64 = 0
-  for mark in spot_marks { hash = splitmix.mix(hash +% u64(mark.lead + mark.margin)) }
-  (hash >> 40).hex(6)
 }
 
 // Patches spread along a seam on its quicker side, so they have the larger of its two sizes.
@@ -214,5 +211,5 @@ pub fn Coat.new(
   }))
 
   register.pale_new_patches(first_new, patch_pales(panels, sewn.pieces, spot_marks))
-  Coat { marks: spot_marks, register, code: code_for(spot_marks), rims }
+  Coat { marks: spot_marks, register, rims }
 }

@@ -1,5 +1,5 @@
 // The pictures of one pattern, which is either the first that was printed or a refit of another.
-import splitmix
+import ./caption { Edition, Refit }
 import ./cloth { Cloth }
 import ./coat { Coat }
 import ./panel { Panel }
@@ -17,16 +17,21 @@ pub type Fitting {
   pub readonly sheets: Map<Text, Sheet>,
   // The patches of this fitting and all before it, so that no id is given out twice.
   pub readonly register: Register,
-  // The first fitting's code, and this one's.
-  pub readonly coat_code: Text,
-  own_code: Text,
+  pub readonly edition: Edition,
   seed: Int,
 }
 
-fn draw_sheet(puppet: Pattern, index: Int, sewn: Cloth, piece_index: Int, grown: Coat) -> Sheet {
+fn draw_sheet(
+  puppet: Pattern,
+  index: Int,
+  sewn: Cloth,
+  piece_index: Int,
+  grown: Coat,
+  edition: Edition,
+) -> Sheet {
   (piece, samples) = (sewn.pieces[piece_index], grown.rims[piece_index])
   Sheet {
-    picture: picture.draw(puppet, index, piece, grown),
+    picture: picture.draw(puppet, index, piece, grown, edition),
     rim: Rim(puppet.panels[index], piece.mesh.places[..samples.size], samples),
   }
 }
@@ -34,24 +39,18 @@ fn draw_sheet(puppet: Pattern, index: Int, sewn: Cloth, piece_index: Int, grown:
 pub fn Fitting.new(puppet: Pattern, seed: Int, max_vertices: Int) -> Fitting uses nothing {
   sewn = Cloth(puppet, max_vertices)
   grown = Coat(puppet.panels, sewn, seed)
+  edition = Edition { coat_code: grown.code() }
   var sheets = Map<Text, Sheet>()
   for index, panel in puppet.panels {
-    sheets[panel.name] = draw_sheet(puppet, index, sewn, index, grown)
+    sheets[panel.name] = draw_sheet(puppet, index, sewn, index, grown, edition)
   }
 
-  Fitting {
-    plan: Plan(puppet),
-    sheets,
-    register: grown.register,
-    coat_code: grown.code,
-    own_code: grown.code,
-    seed,
-  }
+  Fitting { plan: Plan(puppet), sheets, register: grown.register, edition, seed }
 }
 
 // Two refits may grow the same patches, on panels that differ in other ways.
 fn Fitting.refit_code(self, puppet: Pattern, grown_code: Str) -> Text {
-  var text = "{@own_code} {grown_code} {puppet.allowance}"
+  var text = "{@edition.latest_code()} {grown_code} {puppet.allowance}"
   for panel in puppet.panels {
     text.add(" {panel.name} {panel.patch_size}")
     for corner in panel.corners() { text.add(" {corner.written()}") }
@@ -74,9 +73,7 @@ fn Fitting.refit_code(self, puppet: Pattern, grown_code: Str) -> Text {
     }
   }
 
-  var hash: u64 = 0
-  for byte in text.bytes { hash = splitmix.mix(hash +% u64(byte)) }
-  (hash >> 40).hex(6)
+  caption.code_of(text.bytes, byte => u64(byte))
 }
 
 // Grows a coat on the panels that the next fitting has to print.
@@ -112,14 +109,14 @@ pub fn Fitting.refit(self, puppet: Pattern, max_vertices: Int) -> Fitting uses n
   _ = Cloth(puppet, max_vertices)
 
   plan = @plan.next(puppet)
-  var (sewn, grown) = @regrow(plan)
-  own_code = @refit_code(puppet, grown.code)
-  grown.code = "{@coat_code}, refit {plan.number()} ({own_code})"
+  (sewn, grown) = @regrow(plan)
+  refit = Refit { number: plan.number(), code: @refit_code(puppet, grown.code()) }
+  edition = Edition { coat_code: @edition.coat_code, refit }
 
   var sheets = Map<Text, Sheet>(), drawn = 0
   for index, panel in puppet.panels {
     if plan.statuses[index] is :kept { continue }
-    sheets[panel.name] = draw_sheet(puppet, index, sewn, drawn, grown)
+    sheets[panel.name] = draw_sheet(puppet, index, sewn, drawn, grown, edition)
     drawn += 1
   }
 
@@ -127,5 +124,5 @@ pub fn Fitting.refit(self, puppet: Pattern, max_vertices: Int) -> Fitting uses n
     if plan.statuses[index] is :kept { sheets[panel.name] = @sheets[panel.name] }
   }
 
-  Fitting { plan, sheets, register: grown.register, coat_code: @coat_code, own_code, seed: @seed }
+  Fitting { plan, sheets, register: grown.register, edition, seed: @seed }
 }

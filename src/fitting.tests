@@ -1,4 +1,5 @@
 import random
+import splitmix
 import vectors { vec2 }
 import ./outline { Place }
 import ./painter { Print, paint, winding_number }
@@ -227,7 +228,7 @@ test "a refit is the same each time, and its caption tells it from others" {
   (wide, wider) = (side_by_side(60, 40, 40, 40), side_by_side(60, 40, 40, 41))
   svg = first.after(wide).svg("b")
   expect svg == first_fitting(side_by_side(60, 40, 40, 30), 1).after(wide + "# again").svg("b")
-  expect caption_of(svg).starts_with("b, coat {first.coat_code}, refit 1 (")
+  expect caption_of(svg).starts_with("b, coat {first.edition.coat_code}, refit 1 (")
 
   refits = [
     first.after(wide),
@@ -365,7 +366,7 @@ test "in a first coat, a patch stays in place, and has the lowest pale of the pa
 ) {
   text = random_sketch(seed).text
   (plain, paled) = (first_fitting(text, seed), first_fitting(with_pales(text, pales), seed))
-  expect paled.coat_code == plain.coat_code
+  expect paled.edition.coat_code == plain.edition.coat_code
 
   names = plain.sheets.keys()
   var choices = Map<Text, List<Int>>()

@@ -2,6 +2,7 @@
 import cli
 import io
 import system
+import ./caption
 import ./cloth { Cloth }
 import ./fitting { Fitting }
 import ./mesh { TooManyVertices }
@@ -69,10 +70,10 @@ fn count_patches(count: Int) -> Text { count.with_noun("patch", "patches") }
 
 fn describe_first(fitted: Fitting) -> List<Text> {
   total = count_patches(fitted.register.part_count())  // In a first coat, each has just one part.
-  var lines: List<Text> = ["coat {fitted.coat_code}: {total}"]
+  var lines: List<Text> = ["coat {fitted.edition.coat_code}: {total}"]
   for panel in fitted.plan.puppet.panels {
     patches = count_patches(fitted.sheets[panel.name].picture.patch_count)
-    lines.push("{panel.name}.svg: {patches}{panel.pale_note()}")
+    lines.push("{panel.name}.svg: {patches}{caption.pale_note(panel)}")
   }
 
   lines
@@ -92,7 +93,7 @@ fn summary_of(fitted: Fitting) -> List<Text> {
   var lines = if plan.number() == 0 {
     describe_first(fitted)
   } else {
-    describe_refit(fitted.coat_code, plan)
+    describe_refit(fitted.edition.coat_code, plan)
   }
 
   for seam in plan.puppet.seams { lines.push(describe_join(plan.puppet, seam)) }
@@ -114,8 +115,9 @@ fn saved_code(folder: Path, panel_name: Str) -> Text? {
 // of the printed cloth.
 fn check_folder(folder: Path, fitted: Fitting) {
   // It refuses just when it finds another coat's code.
-  claim fails
-    == any saved_code(_, _) returned found { found is some(code) and code != fitted.coat_code }
+  claim fails == any saved_code(_, _) returned found {
+    found is some(code) and code != fitted.edition.coat_code
+  }
 
   // It passes over no kept panel.
   claim if succeeds {
@@ -129,9 +131,9 @@ fn check_folder(folder: Path, fitted: Fitting) {
   for at, panel in fitted.plan.puppet.panels {
     if fitted.plan.statuses[at] is :kept
         and saved_code(folder, panel.name) is some(code)
-        and code != fitted.coat_code {
+        and code != fitted.edition.coat_code {
       message = "{panel.name}.svg is from coat {code}, but this refit is of coat "
-        + "{fitted.coat_code}: check --seed and --after"
+        + "{fitted.edition.coat_code}: check --seed and --after"
       fail Refusal { messages: [message], exit_code: 2 }
     }
   }

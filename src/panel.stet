@@ -121,11 +121,6 @@ pub fn Panel.new(
   Panel { name, edges: clockwise, patch_size, areas: without_covered(areas), pale }
 }
 
-// Ends the panel's caption, and its line in a first coat's output.
-pub fn Panel.pale_note(self) -> Text {
-  if @pale == 0 { "" } else { ", pale {@pale}" }
-}
-
 // Every point of the outline once, clockwise from the start of the first edge.
 pub fn Panel.corners(self) -> List<Point> { corners_of(@edges) }
 

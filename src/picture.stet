@@ -1,6 +1,7 @@
 // Draws one panel as an SVG picture at its true size. The picture's units are the pattern's own
 // millimeters.
 import markup
+import ./caption { Edition }
 import ./cloth { Piece }
 import ./coat { Coat }
 import ./color { Color, channel_color }
@@ -98,24 +99,21 @@ fn draw_guides(dashes: [Band]) -> Html {
 }
 
 // Takes up three lines of text, from this place down.
-fn draw_caption(caption: Str, left: F64, top: F64) -> Html {
+fn draw_caption(text: Str, left: F64, top: F64) -> Html {
   """
     <g fill="{ink.hex()}" font-family="monospace" font-size="{number(font_size)}">
-    <text x="{number(left)}" y="{number(top + font_size)}">{caption}</text>
+    <text x="{number(left)}" y="{number(top + font_size)}">{text}</text>
     <rect x="{number(left)}" y="{number(top + 1.5 * font_size)}" width="{number(ruler_length)}" height="1"/>
     <text x="{number(left)}" y="{number(top + 3.0 * font_size)}">{number(ruler_length)} mm</text>
     </g>
     """
 }
 
-// The coat's code in a saved picture's caption, if it has one. A refit's own code comes later.
+// The coat's code in a saved picture's caption, if it has one.
 pub fn coat_code_in(svg: Str) -> Text? {
   for element in svg.split('<') {
-    (tag, some(caption)) = element.cut('>') else continue
-    if tag.words().first() != "text" { continue }
-    [_, second, ..] = caption.split_text(", ").list() else continue
-    code = second.strip_prefix("coat ") else continue
-    if code.size == 6 and code.parse_digits(16) is not none { return code }
+    (tag, some(text)) = element.cut('>') else continue
+    if tag.words().first() == "text" and caption.read_coat_code(text) is some(code) { return code }
   }
 
   none
@@ -123,7 +121,13 @@ pub fn coat_code_in(svg: Str) -> Text? {
 
 pub data Picture { svg: Text, patch_count: Size }
 
-pub fn draw(puppet: Pattern, panel_index: Int, piece: Piece, grown: Coat) -> Picture uses nothing {
+pub fn draw(
+  puppet: Pattern,
+  panel_index: Int,
+  piece: Piece,
+  grown: Coat,
+  edition: Edition,
+) -> Picture uses nothing {
   panel = puppet.panels[panel_index]
   allowance = to_mm(puppet.allowance)
   corners = panel.corners().map(corner => corner.place())
@@ -131,8 +135,8 @@ pub fn draw(puppet: Pattern, panel_index: Int, piece: Piece, grown: Coat) -> Pic
   for corner in corners { (low, high) = (low.min(corner), high.max(corner)) }
   margin = allowance + page_margin
   (left, top) = ((low.x - margin).floor(), (low.y - margin).floor())
-  caption = "{panel.name}, coat {grown.code}{panel.pale_note()}"
-  caption_width = max(ruler_length, 0.62 * font_size * F64(caption.size))
+  caption_text = caption.write(panel, edition)
+  caption_width = max(ruler_length, 0.62 * font_size * F64(caption_text.size))
   caption_top = (high.y + margin).ceil()
   width = number(max(high.x + margin - left, caption_width + 2.0 * page_margin).ceil())
   height = number(caption_top + 3.0 * font_size + page_margin - top)
@@ -151,7 +155,7 @@ pub fn draw(puppet: Pattern, panel_index: Int, piece: Piece, grown: Coat) -> Pic
     {draw_guides(dashes)}<path id="panel" fill="{channel_color.hex()}" d="{outline_path}"/>
     <g fill-rule="evenodd">
     {patches}</g>
-    {draw_caption(caption, left + page_margin, caption_top)}
+    {draw_caption(caption_text, left + page_margin, caption_top)}
     </svg>
 
     """

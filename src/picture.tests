@@ -13,6 +13,7 @@ import ./specimens { Specimen, patches_at }
 const cream = "#f4e8cf"
 const dark = "#202020"
 const guide = Dot { id: "guides", color: dark }
+const edition = Edition { coat_code: "7a835f" }
 
 // What a panel's picture should show. Its corners run clockwise.
 data Model { corners: List<Place>, allowance: F64, shapes: List<Shape>, register: Register }
@@ -168,7 +169,7 @@ fn expect_dashes(print: Print, model: Model, is_outer: Bool) {
 }
 
 fn Specimen.print(self, index: Int) -> Print {
-  paint(draw(@puppet, index, @sewn.pieces[index], @grown).svg)
+  paint(draw(@puppet, index, @sewn.pieces[index], @grown, edition).svg)
 }
 
 // The first panel's picture.
@@ -284,7 +285,7 @@ test "a patch with a hole doesn't cover what's in the hole" {
     _ = grays.add_patch(Color { red: gray, green: gray, blue: gray })
   }
 
-  print = paint(draw(puppet, 0, piece, Coat { marks: spot_marks, register: grays, code: "" }).svg)
+  print = paint(draw(puppet, 0, piece, Coat { marks: spot_marks, register: grays }, edition).svg)
   expect [10.0, 16.0, 19.5].map(x => print.dot_at(vec2(x, 10.0)).color)
     == ["#010101", cream, "#020202"]
 }
