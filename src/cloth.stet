@@ -7,8 +7,8 @@ import ./pattern { Pattern, Seam }
 import ./rim { Profile, Rim, Sample }
 import ./stitches { Stitch, Track }
 
-// A panel's mesh, and the spot for each of its vertices.
-pub data Piece { mesh: Mesh, spots: List<Int> }
+// A panel's index in the pattern, its mesh, and the spot for each of the mesh's vertices.
+pub data Piece { panel: Size, mesh: Mesh, spots: List<Int> }
 
 // A spot that's sewn to a kept panel, and what that panel shows there.
 pub data Pin { spot: Int, sample: Sample }
@@ -151,7 +151,8 @@ pub fn Cloth.new(pattern: Pattern, max_vertices: Int, kept: Map<Int, Rim> = Map(
   stitches_by_edge = stitch_edges(pattern, seams, max_vertices)
 
   // Here the vertices of all the meshes are counted in one sequence.
-  var meshes = List<Mesh>(), vertex_count = 0, vertices_by_edge = Map<(Int, Int), List<Int>>()
+  var meshes = List<(Size, Mesh)>(), vertex_count = 0
+  var vertices_by_edge = Map<(Int, Int), List<Int>>()
   for panel_index, panel in pattern.panels {
     if kept.has(panel_index) { continue }
     var rim = List<Stitch>()
@@ -172,7 +173,7 @@ pub fn Cloth.new(pattern: Pattern, max_vertices: Int, kept: Map<Int, Rim> = Map(
       place => stitches.spacing_at(panel, place),
     )
     vertex_count += panel_mesh.places.size
-    meshes.push(panel_mesh)
+    meshes.push((panel_index, panel_mesh))
   }
 
   var joins = List<(Size, Size)>(), pinned = List<List<(Int, Sample)>>()
@@ -192,9 +193,9 @@ pub fn Cloth.new(pattern: Pattern, max_vertices: Int, kept: Map<Int, Rim> = Map(
 
   spots = assign_spots(vertex_count, joins)
   var pieces = List<Piece>(), start = 0
-  for panel_mesh in take meshes {
+  for (panel, panel_mesh) in take meshes {
     end = start + panel_mesh.places.size
-    pieces.push(Piece { mesh: panel_mesh, spots: spots[start..end] })
+    pieces.push(Piece { panel, mesh: panel_mesh, spots: spots[start..end] })
     start = end
   }
 

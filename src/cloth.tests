@@ -17,7 +17,7 @@ fn Piece.spot_at(self, x: F64, y: F64) -> Int {
 // Spots, less sides, plus triangles. It's 1 for a sheet, 0 for a tube and 2 for a closed bag.
 fn Cloth.euler_number(self) -> Int {
   var sides = Set<(Int, Int)>(), triangles = 0
-  for Piece { mesh: found, spots } in @pieces {
+  for Piece { mesh: found, spots, .. } in @pieces {
     triangles += found.starts.size / 3
     for side, start in found.starts {
       (a, b) = (spots[start], spots[found.end(side)])

@@ -47,27 +47,27 @@ spec fn shows_on(piece: Piece, part: Part, spot_marks: [Mark]) -> Bool {
 // A patch has one color, or it would break at a seam. So it's only as pale as the darkest of the
 // panels that it shows on.
 fn patch_pales(panels: [Panel], pieces: [Piece], spot_marks: [Mark]) -> Map<Part, Pale> {
-  require panels.size == pieces.size
+  require every piece in pieces { piece.panel < panels.size }
 
   // No patch is paler than a panel that it shows on asks for.
-  claim every index, piece in pieces {
+  claim every piece in pieces {
     every part: Part {
       if shows_on(piece, part, spot_marks) {
-        result.has(part) and result[part] <= panels[index].pale
+        result.has(part) and result[part] <= panels[piece.panel].pale
       }
     }
   }
 
   // One of those panels does ask for its pale.
   claim every part, pale in result {
-    any index, piece in pieces {
-      shows_on(piece, part, spot_marks) and panels[index].pale == pale
+    any piece in pieces {
+      shows_on(piece, part, spot_marks) and panels[piece.panel].pale == pale
     }
   }
 
   var pales = Map<Part, Pale>()
-  for index, piece in pieces {
-    pale = panels[index].pale
+  for piece in pieces {
+    pale = panels[piece.panel].pale
     for spot in piece.spots {
       part = spot_marks[spot].owner() else continue
       pales[part] = min(pales.get(part) else pale, pale)
@@ -80,10 +80,10 @@ fn patch_pales(panels: [Panel], pieces: [Piece], spot_marks: [Mark]) -> Map<Part
 // Patches spread along a seam on its quicker side, so they have the larger of its two sizes.
 fn sizes_on_rims(panels: [Panel], sewn: Cloth) -> Map<Int, F64> {
   var sizes = Map<Int, F64>()
-  for index, piece in sewn.pieces {
+  for piece in sewn.pieces {
     for vertex in 0..piece.mesh.rim_sides.size {
       edit size = sizes.get_or_insert(piece.spots[vertex], 0.0)
-      size = max(size, panels[index].patch_size_at(piece.mesh.places[vertex]))
+      size = max(size, panels[piece.panel].patch_size_at(piece.mesh.places[vertex]))
     }
   }
 

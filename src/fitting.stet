@@ -2,7 +2,6 @@
 import ./caption { Edition, Refit }
 import ./cloth { Cloth }
 import ./coat { Coat }
-import ./panel { Panel }
 import ./pattern { Pattern }
 import ./picture { Picture }
 import ./plan { Plan }
@@ -21,30 +20,25 @@ pub type Fitting {
   seed: Int,
 }
 
-fn draw_sheet(
-  puppet: Pattern,
-  index: Int,
-  sewn: Cloth,
-  piece_index: Int,
-  grown: Coat,
-  edition: Edition,
-) -> Sheet {
-  (piece, samples) = (sewn.pieces[piece_index], grown.rims[piece_index])
-  Sheet {
-    picture: picture.draw(puppet, index, piece, grown, edition),
-    rim: Rim(puppet.panels[index], piece.mesh.places[..samples.size], samples),
+// There's one for each panel that has a piece of the cloth, so kept panels are left out.
+fn draw_sheets(puppet: Pattern, sewn: Cloth, grown: Coat, edition: Edition) -> Map<Text, Sheet> {
+  var sheets = Map<Text, Sheet>()
+  for at, piece in sewn.pieces {
+    (panel, samples) = (puppet.panels[piece.panel], grown.rims[at])
+    sheets[panel.name] = Sheet {
+      picture: picture.draw(puppet, piece, grown, edition),
+      rim: Rim(panel, piece.mesh.places[..samples.size], samples),
+    }
   }
+
+  sheets
 }
 
 pub fn Fitting.new(puppet: Pattern, seed: Int, max_vertices: Int) -> Fitting uses nothing {
   sewn = Cloth(puppet, max_vertices)
   grown = Coat(puppet.panels, sewn, seed)
   edition = Edition { coat_code: grown.code() }
-  var sheets = Map<Text, Sheet>()
-  for index, panel in puppet.panels {
-    sheets[panel.name] = draw_sheet(puppet, index, sewn, index, grown, edition)
-  }
-
+  sheets = draw_sheets(puppet, sewn, grown, edition)
   Fitting { plan: Plan(puppet), sheets, register: grown.register, edition, seed }
 }
 
@@ -78,18 +72,14 @@ fn Fitting.refit_code(self, puppet: Pattern, grown_code: Str) -> Text {
 
 // Grows a coat on the panels that the next fitting has to print.
 fn Fitting.regrow(self, next: Plan) -> (Cloth, Coat) {
-  var rims = Map<Int, Rim>(), fresh = List<Panel>()
+  var rims = Map<Int, Rim>()
   for index, panel in next.puppet.panels {
-    if next.statuses[index] is :kept {
-      rims[index] = @sheets[panel.name].rim
-    } else {
-      fresh.push(panel)
-    }
+    if next.statuses[index] is :kept { rims[index] = @sheets[panel.name].rim }
   }
 
   // The pattern is within its limit, which a kept panel's extra stitches don't count toward.
   sewn = Cloth(next.puppet, Int.max_value(), rims)
-  grown = Coat(fresh, sewn, @seed, copy @register)
+  grown = Coat(next.puppet.panels, sewn, @seed, copy @register)
   (sewn, grown)
 }
 
@@ -113,13 +103,7 @@ pub fn Fitting.refit(self, puppet: Pattern, max_vertices: Int) -> Fitting uses n
   refit = Refit { number: plan.number(), code: @refit_code(puppet, grown.code()) }
   edition = Edition { coat_code: @edition.coat_code, refit }
 
-  var sheets = Map<Text, Sheet>(), drawn = 0
-  for index, panel in puppet.panels {
-    if plan.statuses[index] is :kept { continue }
-    sheets[panel.name] = draw_sheet(puppet, index, sewn, drawn, grown, edition)
-    drawn += 1
-  }
-
+  var sheets = draw_sheets(puppet, sewn, grown, edition)
   for index, panel in puppet.panels {
     if plan.statuses[index] is :kept { sheets[panel.name] = @sheets[panel.name] }
   }

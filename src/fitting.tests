@@ -3,7 +3,7 @@ import splitmix
 import vectors { vec2 }
 import ./outline { Place }
 import ./painter { Print, paint, winding_number }
-import ./panel { Pale }
+import ./panel { Pale, Panel }
 import ./reader
 import ./samples { rectangle, with_pales }
 import ./sketches {

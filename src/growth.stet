@@ -15,11 +15,11 @@ pub type Ground { triangles: List<Triangle>, corners: List<Int>, offsets: List<I
 
 pub fn Ground.new(panels: [Panel], sewn: Cloth) -> Ground {
   var triangles = List<Triangle>()
-  for index, piece in sewn.pieces {
+  for piece in sewn.pieces {
     for first in 0..piece.mesh.starts.size by 3 {
       [i, j, k] = piece.mesh.starts[first..first + 3] else panic("a triangle has three sides")
       (a, b, c) = (piece.mesh.places[i], piece.mesh.places[j], piece.mesh.places[k])
-      size = panels[index].patch_size_at((a + b + c).scale(1.0 / 3.0))
+      size = panels[piece.panel].patch_size_at((a + b + c).scale(1.0 / 3.0))
       triangles.push(Triangle {
         spots: [piece.spots[i], piece.spots[j], piece.spots[k]],
         lengths: [(c - b).length() / size, (a - c).length() / size, (b - a).length() / size],

@@ -121,14 +121,8 @@ pub fn coat_code_in(svg: Str) -> Text? {
 
 pub data Picture { svg: Text, patch_count: Size }
 
-pub fn draw(
-  puppet: Pattern,
-  panel_index: Int,
-  piece: Piece,
-  grown: Coat,
-  edition: Edition,
-) -> Picture uses nothing {
-  panel = puppet.panels[panel_index]
+pub fn draw(puppet: Pattern, piece: Piece, grown: Coat, edition: Edition) -> Picture uses nothing {
+  panel = puppet.panels[piece.panel]
   allowance = to_mm(puppet.allowance)
   corners = panel.corners().map(corner => corner.place())
   var low = corners[0], high = corners[0]
@@ -151,7 +145,7 @@ pub fn draw(
     <svg xmlns="http://www.w3.org/2000/svg" width="{width}mm" height="{height}mm" viewBox="{number(left)} {number(top)} {width} {height}">
     <title>{panel.name}</title>
     {draw_allowance(outline_path, allowance, tracer, grown.register)}
-    {draw_notches(puppet, panel_index)}
+    {draw_notches(puppet, piece.panel)}
     {draw_guides(dashes)}<path id="panel" fill="{channel_color.hex()}" d="{outline_path}"/>
     <g fill-rule="evenodd">
     {patches}</g>

@@ -169,7 +169,7 @@ fn expect_dashes(print: Print, model: Model, is_outer: Bool) {
 }
 
 fn Specimen.print(self, index: Int) -> Print {
-  paint(draw(@puppet, index, @sewn.pieces[index], @grown, edition).svg)
+  paint(draw(@puppet, @sewn.pieces[index], @grown, edition).svg)
 }
 
 // The first panel's picture.
@@ -285,7 +285,7 @@ test "a patch with a hole doesn't cover what's in the hole" {
     _ = grays.add_patch(Color { red: gray, green: gray, blue: gray })
   }
 
-  print = paint(draw(puppet, 0, piece, Coat { marks: spot_marks, register: grays }, edition).svg)
+  print = paint(draw(puppet, piece, Coat { marks: spot_marks, register: grays }, edition).svg)
   expect [10.0, 16.0, 19.5].map(x => print.dot_at(vec2(x, 10.0)).color)
     == ["#010101", cream, "#020202"]
 }
