@@ -119,7 +119,7 @@ pub fn Coat.new(
   take register: Register = Register(),
 ) -> Coat uses nothing {
   first_new = register.part_count()
-  var rng = random.new(i128(seed) + (i128(first_new) << 64))
+  var rng = random.new(seed)
   var ground = Ground(panels, sewn)
   ground.stretch(ground.noise(16, edit rng).map(bump => 1.0 + waviness * bump))
   widths = ground.noise(5, edit rng).map(bump => channel_width * (1.0 + raggedness * bump))
