@@ -3,8 +3,9 @@
 import graph
 import ./cloth { Pin }
 import ./growth { Grower, Reached }
-import ./marks { to_patches }
-import ./register { Part, PatchId }
+import ./marks { Mark, to_patches }
+import ./register { Part, PatchId, Register }
+import ./rim { Sample }
 
 // One part of a patch. It's the nearest at these pins, and grows on from `sources`.
 pub data Arrival {
@@ -170,6 +171,36 @@ pub fn find(pins: [List<Pin>], sizes: Map<Int, F64>, edit grower: Grower) -> Lis
   var runs = pins.flat_map(along => runs_along(along, sizes))
   restore_centers(edit runs, edit grower)
   join_runs(runs, pins, edit grower)
+}
+
+// A part that arrives more than once has been divided, so each later arrival becomes a new part.
+pub fn number_divided_parts(edit arrived: [Arrival], edit register: Register) {
+  var seen = Set<Part>()
+  for edit arrival in arrived {
+    if not seen.add(arrival.part) {
+      arrival.part = register.add_part(register.patch_of(arrival.part))
+    }
+  }
+}
+
+// What a kept panel shows at each spot that's sewn to one, with its part numbered as it arrives.
+// Where separate points of kept cloth are sewn to one spot, it can only match one of them.
+pub fn pinned_samples(pins: [List<Pin>], arrived: [Arrival]) -> Map<Int, Sample> {
+  var samples = Map<Int, Sample>()
+  for along in pins {
+    for pin in along { samples[pin.spot] = pin.sample }
+  }
+
+  for arrival in arrived {
+    for pin in arrival.pins {
+      samples[pin.spot] = Sample {
+        ..pin.sample,
+        mark: Mark { ..pin.sample.mark, part: arrival.part },
+      }
+    }
+  }
+
+  samples
 }
 
 // The spots from which a new patch would get to a pin sooner than the runner-up there did, and how

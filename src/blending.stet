@@ -10,7 +10,7 @@ import ./rim { Sample }
 const steepest_fall = 2.0
 
 // Lets each arriving patch round off, by keeping its lead from falling faster than any other's can.
-pub fn hold_arrivals(edit spot_marks: [Mark], arrived: [Arrival], edit grower: Grower) {
+fn hold_arrivals(edit spot_marks: [Mark], arrived: [Arrival], edit grower: Grower) {
   // The distances in these races say how far a patch's lead may have fallen below `max_lead`.
   var races = Map<Int, Race>()
   for arrival in arrived {
@@ -43,7 +43,7 @@ pub fn hold_arrivals(edit spot_marks: [Mark], arrived: [Arrival], edit grower: G
 
 // Where a patch has grown over a pin that's in a channel, this trims it back by less and less on
 // the way in. Otherwise the channel would be left as a thin cut along the seam.
-pub fn ease_channels(edit spot_marks: [Mark], pinned: Map<Int, Sample>, edit grower: Grower) {
+fn ease_channels(edit spot_marks: [Mark], pinned: Map<Int, Sample>, edit grower: Grower) {
   var overruns = Map<Part, List<Reached>>()
   for spot, sample in pinned {
     part = spot_marks[spot].owner() else continue
@@ -81,7 +81,7 @@ fn flood(
 
 // Only what's joined to a seam keeps an arriving patch's id. If its center has been cut off, that
 // becomes a new patch, and any other loose bit becomes channel.
-pub fn sweep_loose_bits(
+fn sweep_loose_bits(
   edit spot_marks: [Mark],
   arrived: [Arrival],
   pinned: Map<Int, Sample>,
@@ -105,4 +105,23 @@ pub fn sweep_loose_bits(
   for spot, edit mark in spot_marks {
     if mark.owner() is some(part) and parts.has(part) and not seen.has(spot) { mark.lead = 0 }
   }
+}
+
+// Makes the marks agree with the kept panels. `add_patch` gives out a new patch's part.
+pub fn match_pins(
+  edit spot_marks: [Mark],
+  arrived: [Arrival],
+  pinned: Map<Int, Sample>,
+  edit grower: Grower,
+  add_patch: fn() -> Part,
+) {
+  // Easing goes by the marks as they grew. Holding comes next, so that nothing held is trimmed.
+  ease_channels(edit spot_marks, pinned, edit grower)
+  hold_arrivals(edit spot_marks, arrived, edit grower)
+
+  // Those two only come close, and the seam itself has to be exact.
+  for spot, sample in pinned { spot_marks[spot] = sample.mark }
+
+  // Any of the steps above may have cut a bit off.
+  sweep_loose_bits(edit spot_marks, arrived, pinned, grower.ground, add_patch)
 }

@@ -102,7 +102,7 @@ fn is_nearer(a: Reached, b: Reached) -> Bool { a.distance < b.distance }
 
 // Room to grow one patch after another. It's clear again after each, so that a patch costs only as
 // much as the spots that it reaches.
-pub type Grower { ground: read Ground, distances: List<F64>, is_settled: List<Bool> }
+pub type Grower { pub readonly ground: read Ground, distances: List<F64>, is_settled: List<Bool> }
 
 pub fn Grower.new(ground: Ground) -> Grower {
   count = ground.spot_count()
