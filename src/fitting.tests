@@ -102,41 +102,62 @@ fn expect_seams_to_meet(
   }
 }
 
+fn Fitting.kept_names(self) -> List<Text> {
+  var names = List<Text>()
+  for at, panel in @plan.puppet.panels {
+    if @plan.statuses[at] is :kept { names.push(panel.name) }
+  }
+
+  names
+}
+
+fn expect_kept_pictures_to_stay(before: Fitting, refitted: Fitting) {
+  for name in refitted.kept_names() { expect refitted.svg(name) == before.svg(name) }
+}
+
+// Replaces the shapes of the panels that a refit drew. Their pictures must have the same ids.
+fn retrace(edit shapes: Map<Int, List<Shape>>, before: Fitting, refitted: Fitting) {
+  (sewn, grown) = before.regrow(refitted.plan)
+  for piece in sewn.pieces {
+    shapes[piece.panel] = Tracer(piece, grown).shapes()
+    ids = shapes[piece.panel].map(shape => "patch-{shape.patch.number + 1}")
+    expect Set.of(colors_in(refitted.svg("p{piece.panel}")).keys()) == Set.of(ids)
+  }
+}
+
+// `printed` has the color of every id in the earlier fittings' pictures.
+fn expect_old_ids_only_from_kept_panels(refitted: Fitting, printed: Map<Text, Text>) {
+  kept_ids = Set.of(refitted.kept_names().flat_map(name => colors_in(refitted.svg(name)).keys()))
+  for _, sheet in refitted.sheets {
+    for id, _ in colors_in(sheet.picture.svg) { expect kept_ids.has(id) or not printed.has(id) }
+  }
+}
+
+// Adds a fitting's colors. An id must have one color, on every panel and at every fitting.
+fn record_colors(edit printed: Map<Text, Text>, fitted: Fitting) {
+  for _, sheet in fitted.sheets {
+    for id, color in colors_in(sheet.picture.svg) {
+      expect printed.get_or_insert(id, color) == color
+    }
+  }
+}
+
 fn expect_true_refits(sketches: [Sketch], seed: Int) {
-  var fitted = first_fitting(sketches[0].text, seed), shapes = Map<Int, List<Shape>>()
+  var fitted = first_fitting(sketches[0].text, seed)
+  var shapes = Map<Int, List<Shape>>(), printed = Map<Text, Text>(), forced = List<Site>()
   for at, traced in Specimen(sketches[0].text, seed, 1_000_000).shapes() { shapes[at] = traced }
+  record_colors(edit printed, fitted)
 
-  var used = Map<Text, Text>(), forced = List<Site>()
   for before, sketch in sketches[1..] {
-    for _, sheet in fitted.sheets {
-      for id, color in colors_in(sheet.picture.svg) { used[id] = color }
-    }
-
     next = fitted.after(sketch.text)
-    (sewn, grown) = fitted.regrow(next.plan)
-    var drawn = 0, kept_ids = Set<Text>()
-    for at, status in next.plan.statuses {
-      if status is :kept {
-        expect next.svg("p{at}") == fitted.svg("p{at}")
-        kept_ids.extend(colors_in(next.svg("p{at}")).keys())
-      } else {
-        shapes[at] = Tracer(sewn.pieces[drawn], grown).shapes()
-        ids = shapes[at].map(shape => "patch-{shape.patch.number + 1}")
-        expect Set.of(colors_in(next.svg("p{at}")).keys()) == Set.of(ids)
-        drawn += 1
-      }
-    }
+    expect_kept_pictures_to_stay(fitted, next)
 
+    retrace(edit shapes, fitted, next)
     forced = forced_corners(sketches[before], sketch, next.plan.statuses, forced)
     expect_seams_to_meet(sketch, shapes, next.plan.puppet.panels, forced)
-    var shown = Map<Text, Text>()
-    for _, sheet in next.sheets {
-      for id, color in colors_in(sheet.picture.svg) {
-        expect shown.get_or_insert(id, color) == color
-        if used.has(id) { expect kept_ids.has(id) and used[id] == color }
-      }
-    }
 
+    expect_old_ids_only_from_kept_panels(next, printed)
+    record_colors(edit printed, next)
     fitted = next
   }
 }
