@@ -32,6 +32,38 @@ fn colors_in(svg: Str) -> Map<Text, Text> {
   colors
 }
 
+// Two rectangles, a and b, sewn along a seam of this length.
+fn side_by_side(length: Int, a_patches: Int, b_patches: Int, b_width: Int) -> Text {
+  rectangle("a", 2 * a_patches, length, a_patches)
+    + rectangle("b", b_width, length, b_patches)
+    + "seam s a.right b.left\n"
+}
+
+// ---- Kept pictures, seams, ids and colors, through any refits ----
+
+fn Fitting.kept_names(self) -> List<Text> {
+  var names = List<Text>()
+  for at, panel in @plan.puppet.panels {
+    if @plan.statuses[at] is :kept { names.push(panel.name) }
+  }
+
+  names
+}
+
+fn expect_kept_pictures_to_stay(before: Fitting, refitted: Fitting) {
+  for name in refitted.kept_names() { expect refitted.svg(name) == before.svg(name) }
+}
+
+// Replaces the shapes of the panels that a refit drew. Their pictures must have the same ids.
+fn retrace(edit shapes: Map<Int, List<Shape>>, before: Fitting, refitted: Fitting) {
+  (sewn, grown) = before.regrow(refitted.plan)
+  for piece in sewn.pieces {
+    shapes[piece.panel] = Tracer(piece, grown).shapes()
+    ids = shapes[piece.panel].map(shape => "patch-{shape.patch.number + 1}")
+    expect Set.of(colors_in(refitted.svg("p{piece.panel}")).keys()) == Set.of(ids)
+  }
+}
+
 fn is_among(site: Site, sites: [Site]) -> Bool { sites.any(each => each.is_near(site, 1e-7)) }
 
 // The corners where separate points of kept cloth are sewn into one. `earlier` has those of the
@@ -102,29 +134,6 @@ fn expect_seams_to_meet(
   }
 }
 
-fn Fitting.kept_names(self) -> List<Text> {
-  var names = List<Text>()
-  for at, panel in @plan.puppet.panels {
-    if @plan.statuses[at] is :kept { names.push(panel.name) }
-  }
-
-  names
-}
-
-fn expect_kept_pictures_to_stay(before: Fitting, refitted: Fitting) {
-  for name in refitted.kept_names() { expect refitted.svg(name) == before.svg(name) }
-}
-
-// Replaces the shapes of the panels that a refit drew. Their pictures must have the same ids.
-fn retrace(edit shapes: Map<Int, List<Shape>>, before: Fitting, refitted: Fitting) {
-  (sewn, grown) = before.regrow(refitted.plan)
-  for piece in sewn.pieces {
-    shapes[piece.panel] = Tracer(piece, grown).shapes()
-    ids = shapes[piece.panel].map(shape => "patch-{shape.patch.number + 1}")
-    expect Set.of(colors_in(refitted.svg("p{piece.panel}")).keys()) == Set.of(ids)
-  }
-}
-
 // `printed` has the color of every id in the earlier fittings' pictures.
 fn expect_old_ids_only_from_kept_panels(refitted: Fitting, printed: Map<Text, Text>) {
   kept_ids = Set.of(refitted.kept_names().flat_map(name => colors_in(refitted.svg(name)).keys()))
@@ -169,6 +178,11 @@ test "through any refits, kept pictures stay, seams meet, and only arriving ids 
   expect_true_refits(random_fittings(seed, 4), seed)
 }
 
+test "a crumb that was swept from a rim is channel to the next refit too" {
+  seed = each(129, 1193)
+  expect_true_refits(random_fittings(seed, 4), seed)
+}
+
 test "patches carry on over corners, whichever fittings their panels are from" (seed: Int) {
   set_time_limit(120s)
   expect_true_refits(random_quilts(seed, 5), seed)
@@ -178,6 +192,38 @@ test "patches carry on over the corners of the first forty quilts" {
   set_time_limit(120s)
   seed = each(0..40)
   expect_true_refits(random_quilts(seed, 5), seed)
+}
+
+test "a quilt's seam meets where two parts of a patch come to share a number" {
+  expect_true_refits(random_quilts(440, 5), 440)
+}
+
+// ---- The same refit every time ----
+
+fn caption_of(svg: Str) -> Text {
+  line = svg.lines().first_where(each => each.starts_with("<text")) else panic("a caption")
+  (line.cut('>').1 else panic("a tag ends")).trim_suffix("</text>")
+}
+
+test "a refit is the same each time, and its caption tells it from others" {
+  first = first_fitting(side_by_side(60, 40, 40, 30), 1)
+  (wide, wider) = (side_by_side(60, 40, 40, 40), side_by_side(60, 40, 40, 41))
+  svg = first.after(wide).svg("b")
+  expect svg == first_fitting(side_by_side(60, 40, 40, 30), 1).after(wide + "# again").svg("b")
+  expect caption_of(svg).starts_with("b, coat {first.edition.coat_code}, refit 1 (")
+
+  refits = [
+    first.after(wide),
+    first.after(wider),
+    first.after(wide + "allowance 9"),
+    first.after(with_pales(wide, [0, 5])),
+    first.after(with_pales(wide, [0, 6])),
+    first_fitting(with_pales(side_by_side(60, 40, 40, 30), [0, 5]), 1).after(wide),
+    first.after(wide).after(wider),
+    first.after(side_by_side(60, 40, 40, 42)).after(wider),
+  ]
+  expect Set.of(refits.map(each => copy caption_of(each.svg("b")).cut(')').0)).size == refits.size
+  expect caption_of(svg).ends_with(")") and caption_of(refits[3].svg("b")).ends_with("), pale 5")
 }
 
 fn Fitting.hash_pictures(self, edit hash: u64) {
@@ -216,54 +262,7 @@ test "later refits' pictures don't change by accident" {
   expect hash.hex(16) == "8333ca8b6e6c7ebf"
 }
 
-test "a patch keeps its printed color, however its panels' pales change" (seed: Int) {
-  set_time_limit(120s)
-  var rng = random.new(seed), sketches = random_fittings(seed, 3), pales = [0, 35, 90]
-  for edit sketch in sketches {
-    pales[rng.below(3)] = 30 * rng.below(4)
-    sketch.text = with_pales(sketch.text, pales)
-  }
-
-  expect_true_refits(sketches, seed)
-}
-
-test "a crumb that was swept from a rim is channel to the next refit too" {
-  seed = each(129, 1193)
-  expect_true_refits(random_fittings(seed, 4), seed)
-}
-
-// Two rectangles, a and b, sewn along a seam of this length.
-fn side_by_side(length: Int, a_patches: Int, b_patches: Int, b_width: Int) -> Text {
-  rectangle("a", 2 * a_patches, length, a_patches)
-    + rectangle("b", b_width, length, b_patches)
-    + "seam s a.right b.left\n"
-}
-
-fn caption_of(svg: Str) -> Text {
-  line = svg.lines().first_where(each => each.starts_with("<text")) else panic("a caption")
-  (line.cut('>').1 else panic("a tag ends")).trim_suffix("</text>")
-}
-
-test "a refit is the same each time, and its caption tells it from others" {
-  first = first_fitting(side_by_side(60, 40, 40, 30), 1)
-  (wide, wider) = (side_by_side(60, 40, 40, 40), side_by_side(60, 40, 40, 41))
-  svg = first.after(wide).svg("b")
-  expect svg == first_fitting(side_by_side(60, 40, 40, 30), 1).after(wide + "# again").svg("b")
-  expect caption_of(svg).starts_with("b, coat {first.edition.coat_code}, refit 1 (")
-
-  refits = [
-    first.after(wide),
-    first.after(wider),
-    first.after(wide + "allowance 9"),
-    first.after(with_pales(wide, [0, 5])),
-    first.after(with_pales(wide, [0, 6])),
-    first_fitting(with_pales(side_by_side(60, 40, 40, 30), [0, 5]), 1).after(wide),
-    first.after(wide).after(wider),
-    first.after(side_by_side(60, 40, 40, 42)).after(wider),
-  ]
-  expect Set.of(refits.map(each => copy caption_of(each.svg("b")).cut(')').0)).size == refits.size
-  expect caption_of(svg).ends_with(")") and caption_of(refits[3].svg("b")).ends_with("), pale 5")
-}
+// ---- How arriving patches run on ----
 
 // Fifty patches of 40 mm.
 const long_seam = 2000
@@ -283,6 +282,13 @@ fn share_running_on(print: Print, depth: F64) -> F64 {
 
 fn channel_share(print: Print, depth: F64) -> F64 {
   F64(column(print, depth).count(id => id == channel)) / F64(long_seam)
+}
+
+// Sews a strip b between a and c, which were first printed with these seams.
+fn with_strip(width: Int, first_seams: Str) -> Fitting {
+  other = rectangle("c", 80, long_seam, 40)
+  first = first_fitting(rectangle("a", 80, long_seam, 40) + other + first_seams, 1)
+  first.after("{side_by_side(long_seam, 40, 40, width)}{other}seam t b.right c.left")
 }
 
 // In a first coat, about 2/3 and 2/5 run on this far, and channels take 1/5 of any line.
@@ -308,11 +314,12 @@ test "patches run on from an edge that used to be open" {
   expect share_running_on(print, 10.0) >= 0.5 and share_running_on(print, 40.0) == 0.0
 }
 
-// Sews a strip b between a and c, which were first printed with these seams.
-fn with_strip(width: Int, first_seams: Str) -> Fitting {
-  other = rectangle("c", 80, long_seam, 40)
-  first = first_fitting(rectangle("a", 80, long_seam, 40) + other + first_seams, 1)
-  first.after("{side_by_side(long_seam, 40, 40, width)}{other}seam t b.right c.left")
+test "small patches run on into a panel whose own have become larger, and stay small" {
+  set_time_limit(120s)
+  first = first_fitting(side_by_side(long_seam, 40, 40, 50), 1)
+  print = paint(first.after(side_by_side(long_seam, 40, each(100, 400), 600)).svg("b"))
+  expect share_running_on(print, 2.0) > 0.85 and share_running_on(print, 10.0) >= 0.5
+  expect share_running_on(print, 50.0) < 0.1
 }
 
 test "both parts of a divided patch keep its id and color, and only a narrow gusset joins them" {
@@ -330,14 +337,6 @@ test "both parts of a divided patch keep its id and color, and only a narrow gus
   }
 
   expect if width == 12 { joined > 60 } else { joined == 0 }
-}
-
-test "small patches run on into a panel whose own have become larger, and stay small" {
-  set_time_limit(120s)
-  first = first_fitting(side_by_side(long_seam, 40, 40, 50), 1)
-  print = paint(first.after(side_by_side(long_seam, 40, each(100, 400), 600)).svg("b"))
-  expect share_running_on(print, 2.0) > 0.85 and share_running_on(print, 10.0) >= 0.5
-  expect share_running_on(print, 50.0) < 0.1
 }
 
 test "patches aren't cut off flat on a narrow strip between panels that never met" {
@@ -358,9 +357,7 @@ test "an arriving patch leaves no loose crumbs in a gusset" {
   }
 }
 
-test "a quilt's seam meets where two parts of a patch come to share a number" {
-  expect_true_refits(random_quilts(440, 5), 440)
-}
+// ---- Pale ----
 
 fn paler(color: Str, pale: Int) -> Text {
   var hex = "#"
@@ -416,6 +413,19 @@ test "a refit pales its new patches, and leaves those that arrive as they were p
     expect colors[id] == if printed.has(id) { printed[id] } else { paler(color, after) }
   }
 }
+
+test "a patch keeps its printed color, however its panels' pales change" (seed: Int) {
+  set_time_limit(120s)
+  var rng = random.new(seed), sketches = random_fittings(seed, 3), pales = [0, 35, 90]
+  for edit sketch in sketches {
+    pales[rng.below(3)] = 30 * rng.below(4)
+    sketch.text = with_pales(sketch.text, pales)
+  }
+
+  expect_true_refits(sketches, seed)
+}
+
+// ---- Edges to notch by hand ----
 
 // The middle of each part of a notch's center line that's off the panel.
 fn bare_places(corners: [Place], edge: [Place], quarter: F64, allowance: F64) -> List<Place> {
