@@ -1,26 +1,26 @@
-# Runs the built program, $PROGRAM, and checks the saved pictures against the pattern file. It reads
-# both for itself, and shares no code with the program.
+# Checks that saved pictures meet along their pattern's seams. It reads both for itself, and shares
+# no code with the program.
+#
+# It compares vertices: each one that a patch has on a sewn edge needs a twin on the facing edge.
+# That holds for the example, but on other patterns it can raise a false alarm where:
+# - a border passes within ROUNDING of a seam without crossing it
+# - a refit's new panel has finer stitches than the kept one, and so more vertices on the seam
+# - a seam lies wholly in a channel, so that no patch crosses it
+# - patches miss by no more than NOTES.md allows in a refit, as when two kept panels slip by 0.5 mm
 import math
-import os
-import re
-import subprocess
-from pathlib import Path
 from xml.etree import ElementTree
 
-example = Path(__file__).resolve().parent.parent / "examples" / "giraffe.txt"
-
-# Pictures round each coordinate to 0.01 mm.
-ROUNDING = 0.008
+from common import ROUNDING, draw
 
 
 def to_point(word):
     return complex(*map(float, word.split(",")))
 
 
-def read_pattern(path):
+def read_pattern(text):
     """Returns each panel's edges by name, running clockwise, and the seams."""
     panels, seams = {}, []
-    for line in path.read_text().splitlines():
+    for line in text.splitlines():
         match line.split("#")[0].split():
             case ["panel", name, "mirrors", original, *_]:
                 flip = lambda points: [-point.conjugate() for point in points]
@@ -41,10 +41,10 @@ def read_pattern(path):
     return panels, seams
 
 
-def read_patches(path):
+def read_patches(svg):
     """Returns each patch's color and the points of its border, by its id."""
     patches = {}
-    for element in ElementTree.parse(path).iter():
+    for element in ElementTree.fromstring(svg).iter():
         if element.get("id", "").startswith("patch-"):
             words = element.get("d").replace("M", " ").replace("Z", " ").split()
             patches[element.get("id")] = (element.get("fill"), [to_point(word) for word in words])
@@ -95,20 +95,16 @@ def check_side(seam, edge, patches, facing_edge, facing_patches):
     assert crossing, f"seam {seam}: no patch crosses it"
 
 
-def check_coat(pattern, folder, *options):
-    """Draws a coat and checks all of its seams. Returns the lines that were printed."""
-    printed = subprocess.check_output([os.environ["PROGRAM"], pattern, folder, *options], text=True)
+def draw_and_check(folder, pattern, after=()):
+    """Does as `draw` does, and checks all of the pattern's seams."""
+    printed, pictures = draw(folder, pattern, after)
     panels, seams = read_pattern(pattern)
-    assert sorted(os.listdir(folder)) == sorted(f"{name}.svg" for name in panels)
+    assert pictures.keys() == panels.keys()
 
-    patches = {name: read_patches(f"{folder}/{name}.svg") for name in panels}
+    patches = {name: read_patches(svg) for name, svg in pictures.items()}
     for seam, *sides in seams:
         first, second = [(panels[panel][edge], patches[panel]) for panel, edge in sides]
         check_side(seam, *first, *second)
         check_side(seam, *second, *first)
 
-    return printed.splitlines()
-
-
-def with_pale(text, name, pale):
-    return re.sub(rf"^panel {name} .*", rf"\g<0> pale {pale}", text, flags=re.MULTILINE)
+    return printed, pictures
